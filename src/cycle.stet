@@ -1,0 +1,86 @@
+// Says which pixels are on in each frame of a cycle.
+//
+// In each frame, each pixel has a rank from 0 up to the cycle's length, and it's on if its rank is
+// below the number of frames that its gray is assigned. Moving one frame on, one pixel right or one
+// pixel down each adds a fixed stride to the rank, modulo the length. Every stride visits every
+// rank, so a pixel gets exactly its frames, and its neighbors get theirs at other times.
+
+pub type Gray = u8
+
+pub const black: Gray = 0
+pub const white: Gray = 255
+
+// This many frames show every gray exactly, so a longer cycle would add nothing.
+pub const max_length = 255
+
+pub type Length = Int where 1 <= it <= max_length
+
+internal type Rank = Int where 0 <= it < max_length
+
+pub type Cycle {
+  pub readonly length: Length,
+  frame_stride: Length,
+  x_stride: Length,
+  y_stride: Length,
+}
+  claim visits_every_rank(@frame_stride, @length)
+  claim visits_every_rank(@x_stride, @length) and visits_every_rank(@y_stride, @length)
+
+internal fn Cycle.new(length: Length) -> Cycle {
+  claim result.length == length
+
+  // The golden ratio spreads a pixel's pulses evenly in time, and the plastic number and its square
+  // spread the lit pixels evenly over the screen. Equal strides there would draw diagonal stripes.
+  x_stride = stride_near(755, length, unlike: none)
+  Cycle {
+    length,
+    frame_stride: stride_near(618, length, unlike: none),
+    x_stride,
+    y_stride: stride_near(570, length, unlike: x_stride),
+  }
+}
+
+// Returns how many frames of the cycle a pixel of this gray is on for.
+pub fn Cycle.frames_on(self, gray: Gray) -> Int {
+  // No other count comes closer to the gray.
+  claim 2 * (255 * result - Int(gray) * @length).abs() < 255
+  claim 0 <= result <= @length
+
+  (Int(gray) * @length + 127) / 255
+}
+
+// Returns whether a pixel of this gray is on, in the frame that has this number within the cycle.
+pub fn Cycle.is_on(self, gray: Gray, x: Size, y: Size, frame: Size) -> Bool {
+  claim if gray == black { not result }
+  claim if gray == white { result }
+
+  @rank(x, y, frame) < @frames_on(gray)
+}
+
+internal fn Cycle.rank(self, x: Size, y: Size, frame: Size) -> Rank {
+  offset = x % @length * @x_stride + y % @length * @y_stride
+  (offset + frame % @length * @frame_stride) % @length
+}
+
+// Returns a stride that visits every rank, as near as possible to a share of the length. It isn't
+// `unlike`, forward or backward, unless there's no other.
+fn stride_near(thousandths: u16, length: Length, unlike: Length?) -> Length {
+  claim visits_every_rank(result, length)
+
+  var best: Length = 1, best_distance = Int.max_value()
+  for stride in 1..length {
+    if unlike is some(other) and (stride == other or stride == length - other) { continue }
+    distance = (1000 * stride - thousandths * length).abs()
+    if distance < best_distance and visits_every_rank(stride, length) {
+      best = stride
+      best_distance = distance
+    }
+  }
+
+  best
+}
+
+// Whether it takes a whole cycle of these strides to get back to the first rank.
+fn visits_every_rank(stride: Length, length: Length) -> Bool {
+  every steps in 1..length { steps * stride % length != 0 }
+}
