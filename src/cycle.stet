@@ -5,6 +5,8 @@
 // pixel down each adds a fixed stride to the rank, modulo the length. Every stride visits every
 // rank, so a pixel gets exactly its frames, and its neighbors get theirs at other times.
 
+part cycle_laws
+
 pub type Gray = u8
 
 pub const black: Gray = 0
@@ -82,5 +84,5 @@ fn stride_near(thousandths: u16, length: Length, unlike: Length?) -> Length {
 
 // Whether it takes a whole cycle of these strides to get back to the first rank.
 fn visits_every_rank(stride: Length, length: Length) -> Bool {
-  every steps in 1..length { steps * stride % length != 0 }
+  stride <= length and every steps in 1..length { steps * stride % length != 0 }
 }

@@ -1,0 +1,160 @@
+// What's true of a whole cycle, for every length, gray and pixel. None of this is compiled.
+
+part of cycle
+
+pub proof fn is_on_for_exactly_its_frames(cycle: Cycle, gray: Gray, x: Size, y: Size) {
+  claim range_list(0, cycle.length).count(frame => cycle.is_on(gray, x, y, frame))
+    == cycle.frames_on(gray)
+
+  spec start = cycle.rank(x, y, 0)
+  prove every frame in 0..cycle.length {
+    cycle.rank(x, y, frame) == rank_after(cycle, start, frame)
+  } by {
+    frames_add_a_stride(cycle, x, y, frame)
+  }
+
+  frames_below(cycle, start, cycle.frames_on(gray))
+  count_same(
+    range_list(0, cycle.length),
+    frame => cycle.is_on(gray, x, y, frame),
+    frame => rank_after(cycle, start, frame) < cycle.frames_on(gray),
+  )
+}
+
+// If a gray blinks at all, there's a frame in which a pixel is on and the one to its right is off,
+// and likewise for the one below it.
+pub proof fn neighbors_are_out_of_step(cycle: Cycle, gray: Gray, x: u32, y: u32) {
+  require 0 < cycle.frames_on(gray) < cycle.length
+
+  claim any frame in 0..cycle.length {
+    cycle.is_on(gray, x, y, frame) and not cycle.is_on(gray, Int(x) + 1, y, frame)
+  }
+
+  claim any frame in 0..cycle.length {
+    cycle.is_on(gray, x, y, frame) and not cycle.is_on(gray, x, Int(y) + 1, frame)
+  }
+
+  // In the frame where a stride takes the rank just past the gray's count, the two differ.
+  spec across =
+    frame_with_rank(cycle, cycle.rank(x, y, 0), max(0, cycle.frames_on(gray) - cycle.x_stride))
+  spec down =
+    frame_with_rank(cycle, cycle.rank(x, y, 0), max(0, cycle.frames_on(gray) - cycle.y_stride))
+  never_back_early(cycle.x_stride, cycle.length, 1)
+  never_back_early(cycle.y_stride, cycle.length, 1)
+  every_rank_has_a_frame(cycle, cycle.rank(x, y, 0), max(0, cycle.frames_on(gray) - cycle.x_stride))
+  every_rank_has_a_frame(cycle, cycle.rank(x, y, 0), max(0, cycle.frames_on(gray) - cycle.y_stride))
+  frames_add_a_stride(cycle, x, y, across)
+  frames_add_a_stride(cycle, x, y, down)
+  pixels_add_a_stride(cycle, x, y, across)
+  pixels_add_a_stride(cycle, x, y, down)
+  prove cycle.is_on(gray, x, y, across) and not cycle.is_on(gray, Int(x) + 1, y, across)
+  prove cycle.is_on(gray, x, y, down) and not cycle.is_on(gray, x, Int(y) + 1, down)
+}
+
+spec fn rank_after(cycle: Cycle, start: Int, frames: Int) -> Int {
+  (start + frames * cycle.frame_stride) % cycle.length
+}
+
+spec fn frame_with_rank(cycle: Cycle, start: Int, rank: Int) -> Int {
+  range_list(0, cycle.length).find_where(frame => rank_after(cycle, start, frame) == rank) else 0
+}
+
+proof fn frames_add_a_stride(cycle: Cycle, x: Size, y: Size, frame: Size) {
+  require frame < cycle.length
+  claim cycle.rank(x, y, frame) == rank_after(cycle, cycle.rank(x, y, 0), frame)
+
+  spec offset = x % cycle.length * cycle.x_stride + y % cycle.length * cycle.y_stride
+  remainder_adds(offset, frame * cycle.frame_stride, cycle.length)
+}
+
+proof fn pixels_add_a_stride(cycle: Cycle, x: u32, y: u32, frame: Size) {
+  claim cycle.rank(Int(x) + 1, y, frame)
+    == (cycle.rank(x, y, frame) + cycle.x_stride) % cycle.length
+  claim cycle.rank(x, Int(y) + 1, frame)
+    == (cycle.rank(x, y, frame) + cycle.y_stride) % cycle.length
+
+  spec n = cycle.length
+  one_more_stride(x, cycle.x_stride, y % n * cycle.y_stride + frame % n * cycle.frame_stride, n)
+  one_more_stride(y, cycle.y_stride, x % n * cycle.x_stride + frame % n * cycle.frame_stride, n)
+}
+
+proof fn one_more_stride(steps: Int, stride: Length, rest: Int, length: Length) {
+  require steps >= 0, rest >= 0
+  claim ((steps + 1) % length * stride + rest) % length
+    == ((steps % length * stride + rest) % length + stride) % length
+
+  remainder_adds(steps, 1, length)
+  remainder_adds(steps % length * stride + rest, stride, length)
+  if steps % length + 1 == length {
+    division_is_unique(length * stride + rest, length, stride + rest / length, rest % length)
+  }
+}
+
+proof fn remainder_adds(a: Int, b: Int, length: Length) {
+  require a >= 0, b >= 0
+  claim (a % length + b) % length == (a + b) % length
+
+  division_is_unique(
+    a + b,
+    length,
+    a / length + (a % length + b) / length,
+    (a % length + b) % length,
+  )
+}
+
+proof fn ranks_differ(cycle: Cycle, start: Rank, early: Int, late: Int) {
+  require 0 <= early < late < cycle.length
+  claim rank_after(cycle, start, early) != rank_after(cycle, start, late)
+
+  never_back_early(cycle.frame_stride, cycle.length, late - early)
+}
+
+proof fn never_back_early(stride: Length, length: Length, steps: Int) {
+  require visits_every_rank(stride, length), 0 < steps < length
+  claim steps * stride % length != 0
+}
+
+proof fn every_rank_has_a_frame(cycle: Cycle, start: Rank, rank: Int) {
+  require 0 <= rank < cycle.length
+  claim 0 <= frame_with_rank(cycle, start, rank) < cycle.length
+  claim rank_after(cycle, start, frame_with_rank(cycle, start, rank)) == rank
+
+  prove every late in 0..cycle.length {
+    every early in 0..late {
+      rank_after(cycle, start, early) != rank_after(cycle, start, late)
+    }
+  } by {
+    ranks_differ(cycle, start, early, late)
+  }
+
+  pigeonhole_in_range(
+    range_list(0, cycle.length),
+    frame => rank_after(cycle, start, frame),
+    0,
+    cycle.length,
+  )
+}
+
+// Each rank comes up in one frame, so raising the limit by one lets in one more frame.
+proof fn frames_below(cycle: Cycle, start: Rank, limit: Int) {
+  require 0 <= limit <= cycle.length
+  claim range_list(0, cycle.length).count(frame => rank_after(cycle, start, frame) < limit) == limit
+
+  if limit > 0 {
+    frames_below(cycle, start, limit - 1)
+    every_rank_has_a_frame(cycle, start, limit - 1)
+    spec added = frame_with_rank(cycle, start, limit - 1)
+    prove every frame in 0..cycle.length {
+      if frame != added { rank_after(cycle, start, frame) != limit - 1 }
+    } by {
+      ranks_differ(cycle, start, min(frame, added), max(frame, added))
+    }
+
+    count_differs_at(
+      range_list(0, cycle.length),
+      added,
+      frame => rank_after(cycle, start, frame) < limit,
+      frame => rank_after(cycle, start, frame) < limit - 1,
+    )
+  }
+}
