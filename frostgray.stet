@@ -3,8 +3,7 @@
 pub module
 
 import ./src/cycle
-
-pub type Length = cycle.Length
+import ./src/panel
 
 // A brightness, from 0 for black to 255 for white. A pixel that's on is white.
 pub type Gray = cycle.Gray
@@ -12,6 +11,11 @@ pub type Gray = cycle.Gray
 pub const black: Gray = cycle.black
 pub const white: Gray = cycle.white
 
-// The pattern that pixels blink in. A cycle of n frames shows n + 1 grays, counting black and
-// white.
+// The pattern that pixels blink in. With n frames it shows n + 1 grays, counting black and white.
 pub type Cycle = cycle.Cycle
+pub type Length = cycle.Length
+
+// A panel's frame time, its flicker limit, and its table of response times by temperature.
+pub type Panel = panel.Panel
+pub type Row = panel.Row
+pub type BadPanel = panel.BadPanel

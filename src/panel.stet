@@ -1,0 +1,111 @@
+// Describes a panel, and chooses its cycle for a temperature.
+//
+// The crystals are taken to close the same share of the gap to on or off in every frame, which is a
+// first-order response, and to rise as fast as they fall.
+
+import ./cycle { Cycle, Length, max_length }
+
+// A row of the panel's table. The response is the time that a pixel takes to go from 10% to 90% of
+// the way between off and on, as a data sheet gives it.
+pub data Row { celsius: Int, response: Duration }
+
+pub type Panel {
+  pub readonly frame_time: Duration,
+  pub readonly flicker_limit: F64,
+  rows: List<Row>,
+}
+  claim @frame_time > 0s and 0.0 <= @flicker_limit <= 100.0
+  claim @rows.size > 0 and every row in @rows { row.response > 0s }
+
+// The last two cases have the temperature of the row that's at fault.
+pub type BadPanel =
+  | bad_frame_time
+  | bad_flicker_limit
+  | empty_table
+  | bad_response(Int)
+  | rows_disagree(Int)
+
+BadPanel is Shown {
+  fn text(self) -> Text {
+    match self {
+      :bad_frame_time => "the frame time has to be above zero"
+      :bad_flicker_limit => "the flicker limit has to be a percentage from 0 to 100"
+      :empty_table => "the table of response times is empty"
+      :bad_response(celsius) => "the response time at {celsius} °C has to be above zero"
+      :rows_disagree(celsius) => "the table has two response times for {celsius} °C"
+    }
+  }
+}
+
+// The frame time is how long each frame stays on the panel, and the flicker limit is the most that
+// `flicker` may be, in percent. The table's rows can be in any order.
+pub fn Panel.new(frame_time: Duration, flicker_limit: F64, table: [Row]) -> Panel fails BadPanel {
+  if frame_time <= 0s { fail :bad_frame_time }
+  if not (0.0 <= flicker_limit <= 100.0) { fail :bad_flicker_limit }
+  if table.is_empty() { fail :empty_table }
+  if table.first_where(row => row.response <= 0s) is some(row) { fail :bad_response(row.celsius) }
+
+  rows = table.sorted_by(row => row.celsius)
+  for at in 1..rows.size {
+    if rows[at - 1].celsius == rows[at].celsius and rows[at - 1].response != rows[at].response {
+      fail :rows_disagree(rows[at].celsius)
+    }
+  }
+
+  Panel { frame_time, flicker_limit, rows }
+}
+
+// Returns the longest cycle that stays within the flicker limit. If even two frames would flicker
+// too much, that's a single frame, in which every gray is black or white.
+pub fn Panel.cycle_at(self, celsius: Int) -> Cycle {
+  claim @flicker(result.length, celsius) <= @flicker_limit
+  claim every longer: Length {
+    if longer > result.length { not (@flicker(longer, celsius) <= @flicker_limit) }
+  }
+
+  settling = @settling_per_frame(celsius)
+  for length in reverse 2..max_length + 1 {
+    if percent_flicker(length, settling) <= @flicker_limit { return Cycle(length) }
+  }
+
+  Cycle(1)
+}
+
+// Returns the percent flicker of the gray that flickers most in a cycle of this length, which is
+// 100 × (brightest - dimmest) / (brightest + dimmest) once the panel has settled.
+pub fn Panel.flicker(self, length: Length, celsius: Int) -> F64 {
+  percent_flicker(length, @settling_per_frame(celsius))
+}
+
+// The worst gray is on for one frame, and fades for all the others. So its dimmest is its brightest
+// times e^-fade, and (1 - e^-fade) / (1 + e^-fade) is tanh(fade / 2).
+fn percent_flicker(length: Length, settling: F64) -> F64 {
+  if length == 1 { return 0.0 }
+  fade = F64(length - 1) * settling
+  100.0 * (fade / 2.0).tanh()
+}
+
+// Returns how many of the crystals' time constants one frame lasts. From 10% to 90%, the gap
+// shrinks ninefold, so a response time is ln 9 of them.
+internal fn Panel.settling_per_frame(self, celsius: Int) -> F64 {
+  F64(9).ln() * F64(@frame_time.micros()) / F64(@response_at(celsius).micros())
+}
+
+// Follows a straight line between the two nearest rows. Beyond the table, it uses the nearest row.
+pub fn Panel.response_at(self, celsius: Int) -> Duration {
+  claim result > 0s
+
+  next = @rows.find_where(row => row.celsius >= celsius) else @rows.size
+  if next == 0 { return @rows[0].response }
+  if next == @rows.size { return @rows[next - 1].response }
+  response_between(@rows[next - 1], @rows[next], celsius)
+}
+
+fn response_between(colder: Row, warmer: Row, celsius: Int) -> Duration {
+  require colder.celsius < celsius <= warmer.celsius, colder.response > 0s, warmer.response > 0s
+  claim min(colder.response, warmer.response) <= result <= max(colder.response, warmer.response)
+
+  change = i128((warmer.response - colder.response).micros())
+  so_far = change * (i128(celsius) - colder.celsius) / (i128(warmer.celsius) - colder.celsius)
+  colder.response + Int(so_far) * 1us
+}

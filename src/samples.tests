@@ -1,0 +1,14 @@
+// Values that several modules' tests start from.
+import ./panel { Panel, Row }
+
+pub const table: List<Row> = [
+  Row { celsius: -40, response: 8s },
+  Row { celsius: -20, response: 2s },
+  Row { celsius: 0, response: 500ms },
+  Row { celsius: 25, response: 150ms },
+  Row { celsius: 50, response: 50ms },
+]
+
+pub fn sample_panel() -> Panel {
+  Panel(8ms, 15.0, table) catch e { panic("{e}") }
+}
