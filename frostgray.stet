@@ -2,6 +2,7 @@
 
 pub module
 
+import ./src/canvas
 import ./src/cycle
 import ./src/panel
 
@@ -19,3 +20,6 @@ pub type Length = cycle.Length
 pub type Panel = panel.Panel
 pub type Row = panel.Row
 pub type BadPanel = panel.BadPanel
+
+// A gray picture to draw on.
+pub type Canvas = canvas.Canvas
