@@ -64,6 +64,15 @@ internal fn Cycle.rank(self, x: Size, y: Size, frame: Size) -> Rank {
   (offset + frame % @length * @frame_stride) % @length
 }
 
+// Returns the brightest gray that's off at this rank.
+internal fn Cycle.threshold(self, rank: Rank) -> Gray {
+  require rank < @length
+
+  claim every gray: Gray { (gray > result) == (rank < @frames_on(gray)) }
+
+  u8((255 * rank + 127) / @length)
+}
+
 // Returns a stride that visits every rank, as near as possible to a share of the length. It isn't
 // `unlike`, forward or backward, unless there's no other.
 fn stride_near(thousandths: u16, length: Length, unlike: Length?) -> Length {

@@ -1,4 +1,6 @@
 // Values that several modules' tests start from.
+import random
+import ./canvas { Canvas }
 import ./panel { Panel, Row }
 
 pub const table: List<Row> = [
@@ -11,4 +13,14 @@ pub const table: List<Row> = [
 
 pub fn sample_panel() -> Panel {
   Panel(8ms, 15.0, table) catch e { panic("{e}") }
+}
+
+// Returns a canvas whose pixels each have a random gray.
+pub fn noise(width: Size, height: Size, seed: Int) -> Canvas {
+  var canvas = Canvas(width, height), rng = random.new(seed)
+  for y in 0..height {
+    for x in 0..width { canvas.fill(x, y, 1, 1, u8(rng.below(256))) }
+  }
+
+  canvas
 }

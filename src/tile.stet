@@ -40,3 +40,34 @@ internal inline fn Tile.paint(edit self, cover: Bits, gray: Gray) {
     }
   }
 }
+
+// Moves every pixel one to the left, and puts these grays in the last column.
+internal inline fn Tile.shift_in(edit self, grays: [Gray; tile_height]) {
+  for plane in 0..8 {
+    for line in 0..tile_height {
+      @planes[plane][line] = (@planes[plane][line] <<% 1) | u64((grays[line] >> plane) & 1)
+    }
+  }
+}
+
+// Returns the pixels that are brighter here than in the other tile.
+internal inline fn Tile.brighter_than(self, other: Tile) -> Bits {
+  tested claim every line in 0..tile_height {
+    every column in 0..tile_width {
+      (result[line] & column_bit(column) != 0)
+        == (@gray_at(column, line) > other.gray_at(column, line))
+    }
+  }
+
+  // The highest plane in which two grays differ decides, so each one overrules those below it.
+  var brighter = no_bits
+  for plane in 0..8 {
+    for line in 0..tile_height {
+      ours = @planes[plane][line]
+      differs = ours ^ other.planes[plane][line]
+      brighter[line] = (ours & differs) | (brighter[line] & ~differs)
+    }
+  }
+
+  brighter
+}

@@ -1,0 +1,67 @@
+// Turns a canvas into the frames of a cycle, a word at a time.
+//
+// A pixel is on if it's brighter than the threshold for its rank. The rank of a tile's first pixel
+// settles those of all the others, so a cycle needs just one tile of thresholds for each rank, and
+// a frame is made by comparing each of the canvas's tiles with one of those masks.
+
+import ./canvas { Canvas }
+import ./cycle { Cycle, Gray, max_length }
+import ./frame { Frame }
+import ./tile { Tile, tile_height, tile_width }
+
+// There's room for the longest cycle, so that changing to another never allocates.
+internal type Masks { internal readonly cycle: Cycle, by_rank: List<Tile> }
+  where by_rank.size == max_length
+
+internal fn Masks.new(cycle: Cycle) -> Masks {
+  claim result.cycle == cycle
+
+  var masks = Masks { cycle, by_rank: List.filled(max_length, Tile()) }
+  masks.set_cycle(cycle)
+  masks
+}
+
+internal simd fn Masks.set_cycle(edit self, cycle: Cycle) {
+  claim @cycle == cycle
+
+  @cycle = cycle
+
+  // A window slides along the top of the first frame. Its left edge meets every rank once.
+  var window = Tile()
+  for right in 0..cycle.length + tile_width - 1 {
+    var thresholds = [Gray(0); tile_height]
+    for line in 0..tile_height {
+      thresholds[line] = cycle.threshold(cycle.rank(right, line, 0))
+    }
+
+    window.shift_in(thresholds)
+    left = right - (tile_width - 1)
+    if left >= 0 { @by_rank[cycle.rank(left, 0, 0)] = window }
+  }
+}
+
+// Makes the frame that has this number within the cycle.
+internal simd fn Masks.render(self, canvas: Canvas, number: Size, edit frame: Frame) {
+  require frame.width == canvas.width, frame.height == canvas.height
+
+  length = @cycle.length
+  step_right = @cycle.rank(tile_width, 0, 0)
+  step_down = @cycle.rank(0, tile_height, 0)
+  var first_rank: Int = @cycle.rank(0, 0, number)
+  for tile_row in 0..canvas.height.ceil_div(tile_height) {
+    tiles = canvas.tiles.chunk(tile_row, canvas.tiles_across())
+    var rank = first_rank
+    frame.store_tiles(tile_row, across => {
+      bits = tiles[across].brighter_than(@by_rank[rank])
+      rank = add_ranks(rank, step_right, length)
+      bits
+    })
+
+    first_rank = add_ranks(first_rank, step_down, length)
+  }
+}
+
+// Adds modulo the length, without the cost of dividing.
+inline fn add_ranks(a: Int, b: Int, length: Int) -> Int {
+  if a + b < length { a + b } else { a + b - length }
+}
