@@ -4,6 +4,8 @@ pub module
 
 import ./src/canvas
 import ./src/cycle
+import ./src/display
+import ./src/frame
 import ./src/panel
 
 // A brightness, from 0 for black to 255 for white. A pixel that's on is white.
@@ -23,3 +25,8 @@ pub type BadPanel = panel.BadPanel
 
 // A gray picture to draw on.
 pub type Canvas = canvas.Canvas
+
+// Turns the latest canvas and temperature into one-bit frames.
+pub type Display = display.Display
+pub type Frame = frame.Frame
+pub type WrongSize = display.WrongSize

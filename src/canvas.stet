@@ -23,6 +23,14 @@ pub fn Canvas.gray_at(self, x: Int, y: Int) -> Gray? {
   @tiles[@tile_index(x, y)].gray_at(x % tile_width, y % tile_height)
 }
 
+internal fn Canvas.copy_from(edit self, other: Canvas) {
+  require other.width == @width, other.height == @height
+
+  claim identical(self, other)
+
+  @tiles.copy_from(other.tiles)
+}
+
 pub fn Canvas.clear(edit self, gray: Gray) { @fill(0, 0, @width, @height, gray) }
 
 // Fills a rectangle whose top left pixel is at x, y. It's empty unless both its sizes are positive.

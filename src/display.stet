@@ -1,0 +1,109 @@
+// Produces a panel's frames, one after another, and holds back changes until a cycle has ended.
+
+import ./canvas { Canvas }
+import ./cycle { Cycle }
+import ./frame { Frame }
+import ./masks { Masks }
+import ./panel { Panel }
+
+pub type Display {
+  pub readonly panel: Panel,
+  pub readonly frame: Frame,     // What to put on the panel. It's black until the first `advance`.
+  pub readonly picture: Canvas,  // What that frame was made from.
+  pub readonly position: Size,   // The number of the next frame in its cycle, so 0 between cycles.
+  masks: Masks,
+  next_cycle: Cycle,
+  next_picture: Canvas,
+  has_next_picture: Bool,
+}
+  claim @position < @masks.cycle.length
+  claim @next_picture.width == @picture.width and @next_picture.height == @picture.height
+  claim @frame.width == @picture.width and @frame.height == @picture.height
+
+  // Nothing changes in the middle of a cycle.
+  claim every pub method {
+    if old @position != 0 {
+      @cycle() == (old self).cycle() and identical(@picture, old @picture)
+    }
+  }
+
+pub data WrongSize { width: Size, height: Size }
+
+WrongSize is Shown {
+  fn text(self) -> Text { "the display needs a canvas of {@width} by {@height} pixels" }
+}
+
+// Returns a display of this canvas's size, which starts by showing it.
+pub fn Display.new(take panel: Panel, take picture: Canvas, celsius: Int) -> Display {
+  claim result.position == 0 and identical(result.upcoming_picture(), old picture)
+  claim result.next_cycle == result.panel.cycle_at(celsius) and identical(result.panel, old panel)
+
+  cycle = panel.cycle_at(celsius)
+  Display {
+    masks: Masks(cycle),
+    frame: Frame(picture.width, picture.height),
+    next_cycle: cycle,
+    next_picture: Canvas(picture.width, picture.height),
+    has_next_picture: false,
+    position: 0,
+    panel,
+    picture,
+  }
+}
+
+// Returns the cycle that the frame belongs to.
+pub fn Display.cycle(self) -> Cycle { @masks.cycle }
+
+// Copies the canvas, to show it from the start of the next cycle. It replaces any that's waiting.
+pub fn Display.show(edit self, canvas: Canvas) fails WrongSize {
+  claim never allocates
+  claim fails == (canvas.width != @picture.width or canvas.height != @picture.height)
+  claim if succeeds { identical(@upcoming_picture(), canvas) } else { identical(self, old self) }
+  claim @position == old @position and @next_cycle == old @next_cycle
+
+  if canvas.width != @picture.width or canvas.height != @picture.height {
+    fail WrongSize { width: @picture.width, height: @picture.height }
+  }
+
+  @next_picture.copy_from(canvas)
+  @has_next_picture = true
+}
+
+// Chooses the cycle for this temperature, which starts once the present one has ended.
+pub fn Display.set_temperature(edit self, celsius: Int) {
+  claim never allocates
+  claim @next_cycle == @panel.cycle_at(celsius)
+  claim @position == old @position and identical(@upcoming_picture(), (old self).upcoming_picture())
+
+  @next_cycle = @panel.cycle_at(celsius)
+}
+
+// Makes the next frame. Call it once in each frame time.
+pub fn Display.advance(edit self) {
+  claim never allocates
+
+  // A cycle starts with the latest picture and temperature, and goes through its frames in order.
+  claim if old @position == 0 {
+    @cycle() == old @next_cycle and identical(@picture, (old self).upcoming_picture())
+  }
+
+  claim @position == (old @position + 1) % @cycle().length
+
+  // A change that's waiting isn't lost.
+  claim @next_cycle == old @next_cycle
+  claim identical(@upcoming_picture(), (old self).upcoming_picture())
+
+  if @position == 0 {
+    if @masks.cycle != @next_cycle { @masks.set_cycle(@next_cycle) }
+    if @has_next_picture { swap(edit @picture, edit @next_picture) }
+    @has_next_picture = false
+  }
+
+  @masks.render(@picture, @position, edit @frame)
+  @position = (@position + 1) % @masks.cycle.length
+}
+
+// The picture that the next cycle will show.
+spec fn Display.upcoming_picture(self) -> Canvas {
+  if @has_next_picture { @next_picture } else { @picture }
+}

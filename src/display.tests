@@ -1,0 +1,91 @@
+import ./cycle { black, white }
+import ./plain { PlainCanvas, rows_of }
+import ./samples { noise, sample_panel }
+
+fn flat(gray: u8) -> Canvas {
+  var canvas = Canvas(3, 1)
+  canvas.clear(gray)
+  canvas
+}
+
+test "over a cycle, each pixel is on for its frames, and black and white hold still" {
+  var canvas = noise(67, 5, 1)
+  canvas.fill(60, 0, 7, 1, black)
+  canvas.fill(60, 1, 7, 1, white)
+  (celsius, length) = each((50, 1), (25, 3), (0, 9), (-20, 35), (-40, 138))
+  var display = Display(sample_panel(), canvas, celsius), counts = [0; 67 * 5]
+  for _ in 0..length {
+    display.advance()
+    frame = display.frame
+    for at in 0..counts.size { counts[at] += Int(frame.is_on(at % 67, at / 67)) }
+    expect every x in 60..67 { not frame.is_on(x, 0) and frame.is_on(x, 1) }
+  }
+
+  expect display.position == 0
+  for at, gray in PlainCanvas.of(canvas).grays {
+    expect F64(counts[at]) == (F64(gray) / 255.0 * F64(length)).round()
+  }
+}
+
+test "a new picture and a new temperature wait for the cycle to end" {
+  var display = Display(sample_panel(), flat(black), 25)
+  display.advance()
+  display.show(flat(white))
+  display.set_temperature(0)
+  for _ in 1..3 {
+    display.advance()
+    expect display.frame.row(0) == [0]
+    expect display.cycle().length == 3
+  }
+
+  display.advance()
+  expect display.frame.row(0) == [0b1110_0000]
+  expect display.cycle().length == 9
+}
+
+test "drawing on a canvas after it's shown changes nothing" {
+  var display = Display(sample_panel(), flat(black), 25), canvas = flat(white)
+  display.show(canvas)
+  canvas.clear(black)
+  display.advance()
+  expect display.frame.row(0) == [0b1110_0000]
+}
+
+test "a canvas of another size is refused" {
+  var display = Display(sample_panel(), flat(white), 25)
+  expect display.show(each(Canvas(4, 1), Canvas(3, 2))) fails WrongSize { width: 3, height: 1 }
+  display.advance()
+  expect display.frame.row(0) == [0b1110_0000]
+}
+
+type Celsius = Int where -5 <= it <= 55
+type FrameCount = Int where 1 <= it <= 12
+type Step = show(seed: u8) | set_temperature(Celsius) | frames(FrameCount)
+
+// The model writes out a whole cycle whenever it has run out of frames.
+test "a display matches a queue of whole cycles" (steps: List<Step>) {
+  panel = sample_panel()
+  var latest = noise(9, 2, 0), celsius = 10, queue = List<List<List<u8>>>()
+  var display = Display(panel, latest, celsius)
+  for step in steps {
+    match step {
+      :show(seed) => {
+        latest = noise(9, 2, seed)
+        display.show(latest)
+      }
+      :set_temperature(now) => {
+        celsius = now
+        display.set_temperature(now)
+      }
+      :frames(count) => for _ in 0..count {
+        if queue.is_empty() {
+          cycle = panel.cycle_at(celsius)
+          queue = List.filled_by(cycle.length, at => PlainCanvas.of(latest).frame_rows(cycle, at))
+        }
+
+        display.advance()
+        expect rows_of(display.frame) == queue.remove(0)
+      }
+    }
+  }
+}
