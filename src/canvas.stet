@@ -2,7 +2,8 @@
 // any Int, and whatever falls outside the picture is left out.
 
 import ./cycle { Gray }
-import ./tile { Tile, no_bits, tile_height, tile_width }
+import ./line { Point, trace_line }
+import ./tile { Tile, column_bit, no_bits, tile_height, tile_width }
 
 // The tiles are in reading order. Their pixels beyond the right and bottom edges stay black.
 pub type Canvas {
@@ -54,6 +55,35 @@ pub simd fn Canvas.fill(edit self, x: Int, y: Int, width: Int, height: Int, gray
       @tiles[@tile_index(tile_x, tile_y)].paint(cover, gray)
     }
   }
+}
+
+// Draws a line that's one pixel thick, and includes both of its ends.
+pub simd fn Canvas.line(edit self, from_x: Int, from_y: Int, to_x: Int, to_y: Int, gray: Gray) {
+  claim never allocates
+
+  // The line's pixels are collected until it leaves a tile, and then painted together.
+  var current = 0, cover = no_bits, has_cover = false
+  trace_line(
+    Point { x: from_x, y: from_y },
+    Point { x: to_x, y: to_y },
+    @width,
+    @height,
+    (x, y) => {
+      index = @tile_index(x, y)
+      if has_cover and index != current {
+        @tiles[current].paint(cover, gray)
+        cover = no_bits
+      }
+
+      current = index
+      has_cover = true
+      for line in 0..tile_height {
+        cover[line] |= if line == y % tile_height { column_bit(x % tile_width) } else { 0 }
+      }
+    },
+  )
+
+  if has_cover { @tiles[current].paint(cover, gray) }
 }
 
 // Returns the start and the end of the part of a span that's between 0 and the limit.

@@ -6,7 +6,7 @@ type Height = Int where 0 <= it <= 11
 type X = Int where -20 <= it <= 160
 type Y = Int where -12 <= it <= 16
 
-type Shape = fill(X, Y, X, Y, Gray) | clear(Gray)
+type Shape = fill(X, Y, X, Y, Gray) | clear(Gray) | line(X, Y, X, Y, Gray)
 
 // Whether the pixels that fill out the last tiles are still black, so that they can never be on.
 fn Canvas.has_black_margins(self) -> Bool {
@@ -42,6 +42,10 @@ test "drawing matches a plain canvas" (width: Width, height: Height, shapes: Lis
         canvas.clear(gray)
         plain.grays.fill(gray)
       }
+      :line(x0, y0, x1, y1, gray) => {
+        canvas.line(x0, y0, x1, y1, gray)
+        plain.line(x0, y0, x1, y1, gray)
+      }
     }
   }
 
@@ -59,6 +63,74 @@ test "a fill can start and end anywhere" {
       canvas.fill(2, start, 3, size, 178)
       plain.fill(2, start, 3, size, 178)
       expect PlainCanvas.of(canvas) == plain and canvas.has_black_margins()
+    }
+  }
+}
+
+// Returns the canvas's rows, with # for each pixel that isn't black.
+fn Canvas.sketch(self) -> List<Text> {
+  List.filled_by(@height, y => {
+    var row = ""
+    for x in 0..@width {
+      row.push(if @gray_at(x, y) == 0 { '.' } else { '#' })
+    }
+
+    row
+  })
+}
+
+test "a line includes its ends, and is the same from either of them" {
+  var canvas = Canvas(6, 3)
+  (x0, y0, x1, y1) = each((0, 0, 4, 2), (4, 2, 0, 0))
+  canvas.line(x0, y0, x1, y1, 9)
+  canvas.line(5, 0, 5, 0, 9)
+  expect canvas.sketch() == [
+    "#....#",
+    ".##...",
+    "...##.",
+  ]
+}
+
+test "every line around a small canvas matches the plain one" {
+  ends = [-3, -1, 0, 1, 2, 4, 5, 9]
+  x0 = ends[each(0..ends.size)]
+  for y0 in ends {
+    for x1 in ends {
+      for y1 in ends {
+        var canvas = Canvas(5, 5), plain = PlainCanvas(5, 5)
+        canvas.line(x0, y0, x1, y1, 165)
+        plain.line(x0, y0, x1, y1, 165)
+        expect PlainCanvas.of(canvas) == plain
+      }
+    }
+  }
+}
+
+test "the longest lines are quick, and land on the right pixels" {
+  (low, high) = (Int.min_value(), Int.max_value())
+  var canvas = Canvas(6, 4)
+  canvas.line(low, low, high, high, 9)
+  canvas.line(5, high, 5, low, 9)
+  canvas.line(low, 2, high, 3, 9)  // It's halfway between its two rows just left of the canvas.
+  canvas.line(low, high, high, low, 9)  // This is x + y = -1, which just misses.
+  expect canvas.sketch() == [
+    "#....#",
+    ".#...#",
+    "..#..#",
+    "######",
+  ]
+}
+
+test "a line's ends can be anywhere" {
+  ends = [Int.min_value(), -1, 2, Int.max_value()]
+  var canvas = Canvas(5, 5)
+  (x0, y0) = (ends[each(0..4)], ends[each(0..4)])
+  for x1 in ends {
+    for y1 in ends {
+      canvas.line(x0, y0, x1, y1, 255)
+      expect canvas.has_black_margins()
+      canvas.line(x1, y1, x0, y0, 0)
+      expect PlainCanvas.of(canvas) == PlainCanvas(5, 5)
     }
   }
 }

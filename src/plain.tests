@@ -32,6 +32,23 @@ pub fn PlainCanvas.fill(edit self, left: Int, top: Int, width: Int, height: Int,
   }
 }
 
+// Sets the pixel that's nearest to the true line in each column, or in each row if it's steep. A
+// tie goes toward the right end, or the bottom one.
+pub fn PlainCanvas.line(edit self, x0: Int, y0: Int, x1: Int, y1: Int, gray: u8) {
+  if (x1 - x0).abs() >= (y1 - y0).abs() {
+    if x1 < x0 { return @line(x1, y1, x0, y0, gray) }
+    for x in x0..=x1 { @set(x, y0 + nearest((x - x0) * (y1 - y0), x1 - x0), gray) }
+  } else {
+    if y1 < y0 { return @line(x1, y1, x0, y0, gray) }
+    for y in y0..=y1 { @set(x0 + nearest((y - y0) * (x1 - x0), y1 - y0), y, gray) }
+  }
+}
+
+fn nearest(numerator: Int, denominator: Int) -> Int {
+  if denominator == 0 { return 0 }
+  (F64(numerator) / F64(denominator)).round().to_int() else panic("it's small")
+}
+
 // Makes a frame's rows a pixel at a time, from the cycle's definition.
 pub fn PlainCanvas.frame_rows(self, cycle: Cycle, number: Size) -> List<List<u8>> {
   List.filled_by(@height, y => {
