@@ -5,6 +5,7 @@ pub module
 import ./src/canvas
 import ./src/cycle
 import ./src/display
+import ./src/font
 import ./src/frame
 import ./src/panel
 
@@ -25,6 +26,10 @@ pub type BadPanel = panel.BadPanel
 
 // A gray picture to draw on.
 pub type Canvas = canvas.Canvas
+
+// The room that each character of text takes, in pixels.
+pub const char_width = font.char_width
+pub const line_height = font.line_height
 
 // Turns the latest canvas and temperature into one-bit frames.
 pub type Display = display.Display

@@ -2,6 +2,7 @@
 // any Int, and whatever falls outside the picture is left out.
 
 import ./cycle { Gray }
+import ./font { Glyph, char_width, glyph_for, glyph_height, line_height }
 import ./line { Point, trace_line }
 import ./tile { Tile, column_bit, no_bits, tile_height, tile_width }
 
@@ -84,6 +85,53 @@ pub simd fn Canvas.line(edit self, from_x: Int, from_y: Int, to_x: Int, to_y: In
   )
 
   if has_cover { @tiles[current].paint(cover, gray) }
+}
+
+// Draws text with the top left of its first character at x, y, and leaves the background as it is.
+// A newline goes back to x, one line down.
+pub simd fn Canvas.text(edit self, x: Int, y: Int, text: Str, gray: Gray) {
+  claim never allocates
+
+  var left = i128(x), top = i128(y)
+  for char in text.chars {
+    if char == '\n' {
+      left = x
+      top += line_height
+      continue
+    }
+
+    if -char_width < left < @width and -glyph_height < top < @height {
+      @stamp(Int(left), Int(top), glyph_for(char), gray)
+    }
+
+    left += char_width
+  }
+}
+
+inline fn Canvas.stamp(edit self, x: Int, y: Int, glyph: Glyph, gray: Gray) {
+  require -char_width < x < @width, -glyph_height < y < @height
+
+  // With blank rows above and below the glyph, any tile's lines can be read from it alike.
+  var rows = [u64(0); glyph_height + 2 * tile_height]
+  for at in 0..glyph_height { rows[tile_height + at] = u64(glyph[at]) << 56 }
+
+  (left, right) = visible_span(x, char_width, @width)
+  (top, bottom) = visible_span(y, glyph_height, @height)
+  for at in bottom - y..glyph_height { rows[tile_height + at] = 0 }
+
+  for tile_x in left.round_down(tile_width)..right by tile_width {
+    columns = ~columns_from(right - tile_x)
+    (rightward, leftward) = (max(x - tile_x, 0), max(tile_x - x, 0))
+    for tile_y in top.round_down(tile_height)..bottom by tile_height {
+      lines = rows[tile_height + tile_y - y..][..tile_height]
+      var cover = no_bits
+      for line in 0..tile_height {
+        cover[line] = ((lines[line] >> rightward) <<% leftward) & columns
+      }
+
+      @tiles[@tile_index(tile_x, tile_y)].paint(cover, gray)
+    }
+  }
 }
 
 // Returns the start and the end of the part of a span that's between 0 and the limit.

@@ -6,7 +6,7 @@ type Height = Int where 0 <= it <= 11
 type X = Int where -20 <= it <= 160
 type Y = Int where -12 <= it <= 16
 
-type Shape = fill(X, Y, X, Y, Gray) | clear(Gray) | line(X, Y, X, Y, Gray)
+type Shape = fill(X, Y, X, Y, Gray) | clear(Gray) | line(X, Y, X, Y, Gray) | text(X, Y, Text, Gray)
 
 // Whether the pixels that fill out the last tiles are still black, so that they can never be on.
 fn Canvas.has_black_margins(self) -> Bool {
@@ -45,6 +45,10 @@ test "drawing matches a plain canvas" (width: Width, height: Height, shapes: Lis
       :line(x0, y0, x1, y1, gray) => {
         canvas.line(x0, y0, x1, y1, gray)
         plain.line(x0, y0, x1, y1, gray)
+      }
+      :text(x, y, text, gray) => {
+        canvas.text(x, y, text, gray)
+        plain.text(x, y, text, gray)
       }
     }
   }
@@ -133,4 +137,41 @@ test "a line's ends can be anywhere" {
       expect PlainCanvas.of(canvas) == PlainCanvas(5, 5)
     }
   }
+}
+
+test "text is drawn a character at a time, and a newline starts another line" {
+  var canvas = Canvas(24, 12)
+  canvas.text(1, 0, "-4°g\nT雪", 9)
+  expect canvas.sketch() == [
+    "..........#...##........",
+    ".........##..#..#.......",
+    "........#.#..#..#...####",
+    ".#####.#..#...##...#...#",
+    ".......#####.......#...#",
+    "..........#.........####",
+    "..........#............#",
+    "....................###.",
+    "........................",
+    ".#####.#####............",
+    "...#...#...#............",
+    "...#...#...#............",
+  ]
+}
+
+test "text is cut off at every edge, and can straddle tiles" {
+  y = each(-9..8)
+  for x in -13..70 {
+    var canvas = Canvas(68, 6), plain = PlainCanvas(68, 6)
+    canvas.text(x, y, "Wg", 90)
+    plain.text(x, y, "Wg", 90)
+    expect PlainCanvas.of(canvas) == plain and canvas.has_black_margins()
+  }
+}
+
+test "text that's far off the canvas draws nothing" {
+  var canvas = Canvas(8, 8)
+  far = each(Int.min_value(), Int.max_value())
+  canvas.text(far, 0, "ab\ncd", 9)
+  canvas.text(0, far, "ab\ncd", 9)
+  expect PlainCanvas.of(canvas) == PlainCanvas(8, 8)
 }

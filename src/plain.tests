@@ -1,6 +1,7 @@
 // A slow and obvious canvas, with a byte for each pixel, which the real one is compared with.
 import ./canvas { Canvas }
 import ./cycle { Cycle }
+import ./font { glyph_for }
 import ./frame { Frame }
 
 pub data PlainCanvas { width: Size, height: Size, grays: List<u8> }
@@ -47,6 +48,18 @@ pub fn PlainCanvas.line(edit self, x0: Int, y0: Int, x1: Int, y1: Int, gray: u8)
 fn nearest(numerator: Int, denominator: Int) -> Int {
   if denominator == 0 { return 0 }
   (F64(numerator) / F64(denominator)).round().to_int() else panic("it's small")
+}
+
+pub fn PlainCanvas.text(edit self, left: Int, top: Int, text: Str, gray: u8) {
+  for row, line in text.split('\n').list() {
+    for column, char in line.char_list() {
+      for y, bits in glyph_for(char) {
+        for x in 0..8 {
+          if (bits >> (7 - x)) & 1 == 1 { @set(left + 6 * column + x, top + 9 * row + y, gray) }
+        }
+      }
+    }
+  }
 }
 
 // Makes a frame's rows a pixel at a time, from the cycle's definition.
