@@ -8,6 +8,7 @@ import ./src/display
 import ./src/font
 import ./src/frame
 import ./src/panel
+import ./src/simulator
 
 // A brightness, from 0 for black to 255 for white. A pixel that's on is white.
 pub type Gray = cycle.Gray
@@ -35,3 +36,6 @@ pub const line_height = font.line_height
 pub type Display = display.Display
 pub type Frame = frame.Frame
 pub type WrongSize = display.WrongSize
+
+// Previews what a panel would show.
+pub type Simulator = simulator.Simulator

@@ -27,10 +27,11 @@ pub type Display {
     }
   }
 
+// It has the size that was needed.
 pub data WrongSize { width: Size, height: Size }
 
 WrongSize is Shown {
-  fn text(self) -> Text { "the display needs a canvas of {@width} by {@height} pixels" }
+  fn text(self) -> Text { "the picture has to be {@width} by {@height} pixels" }
 }
 
 // Returns a display of this canvas's size, which starts by showing it.

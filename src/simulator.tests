@@ -1,0 +1,104 @@
+import ./cycle { black, white }
+import ./panel { Row }
+import ./samples { noise, sample_panel, table }
+
+fn Simulator.at(self, x: Int, y: Int = 0) -> F64 { @brightness_at(x, y) else panic("it's inside") }
+
+fn Simulator.run(edit self, edit display: Display, frames: Int) {
+  for _ in 0..frames {
+    display.advance()
+    @drive(display.frame)
+  }
+}
+
+fn one_pixel(gray: Gray) -> Canvas {
+  var canvas = Canvas(1, 1)
+  canvas.clear(gray)
+  canvas
+}
+
+// Watches a pixel of every gray for a whole cycle, and returns the worst percent flicker.
+fn measured_flicker(panel: Panel, celsius: Int) -> F64 {
+  var ramp = Canvas(256, 1)
+  for gray in 0..256 { ramp.fill(gray, 0, 1, 1, u8(gray)) }
+
+  var display = Display(panel, ramp, celsius), simulator = Simulator.settled(panel, ramp, celsius)
+  var dimmest = [1.0; 256], brightest = [0.0; 256], worst = 0.0
+  for _ in 0..display.cycle().length {
+    simulator.run(edit display, 1)
+    for x in 0..256 {
+      dimmest[x] = min(dimmest[x], simulator.at(x))
+      brightest[x] = max(brightest[x], simulator.at(x))
+    }
+  }
+
+  for x, high in brightest {
+    if high > 0.0 {
+      worst = max(worst, 100.0 * (high - dimmest[x]) / (high + dimmest[x]))
+    }
+  }
+
+  worst
+}
+
+test "in each response time, a pixel closes eight ninths of the gap" {
+  panel = sample_panel()
+  var display = Display(panel, one_pixel(white), 50), simulator = Simulator(panel, 1, 1, -20)
+  simulator.run(edit display, 2s / 8ms)
+  expect simulator.at(0).is_near(8.0 / 9.0, 1e-12)
+
+  display.show(one_pixel(black))
+  simulator.set_temperature(-40)
+  simulator.run(edit display, 8s / 8ms)
+  expect simulator.at(0).is_near(8.0 / 81.0, 1e-12)
+}
+
+test "a settled panel is what a long run comes to" {
+  (panel, canvas, celsius) = (sample_panel(), noise(11, 3, 7), each(50, 25, 0))
+  var display = Display(panel, canvas, celsius), simulator = Simulator(panel, 11, 3, celsius)
+  simulator.run(edit display, 900)
+  settled = Simulator.settled(panel, canvas, celsius)
+  for y in 0..3 {
+    for x in 0..11 { expect settled.at(x, y).is_near(simulator.at(x, y), 1e-9) }
+  }
+}
+
+test "over a cycle, a pixel's mean brightness is its share of the frames" (gray: Gray) {
+  var display = Display(sample_panel(), one_pixel(gray), 0), total = 0.0
+  var simulator = Simulator.settled(sample_panel(), one_pixel(gray), 0)
+  for _ in 0..9 {
+    simulator.run(edit display, 1)
+    total += simulator.at(0)
+  }
+
+  expect total.is_near(F64(display.cycle().frames_on(gray)), 1e-9)
+}
+
+test "no gray is seen to flicker past the limit, and with one more frame some gray would" {
+  (limit, celsius) = (each(2.0, 15.0), each(-33, -20, -7, 12, 25, 45))
+  panel = Panel(8ms, limit, table)
+  length = panel.cycle_at(celsius).length
+  expect measured_flicker(panel, celsius) <= limit
+  expect measured_flicker(panel, celsius).is_near(panel.flicker(length, celsius), 1e-9)
+
+  looser = Panel(8ms, panel.flicker(length + 1, celsius), table)
+  expect looser.cycle_at(celsius).length == length + 1
+  expect measured_flicker(looser, celsius) > limit
+}
+
+test "a picture file has exact black and white, however fast or slow the crystals are" {
+  response = each(1us, 1s, (1 << 60) * 1us)
+  panel = Panel(each(1us, 1h), 100.0, [Row { celsius: 0, response }])
+  var canvas = Canvas(3, 2)
+  canvas.fill(1, 0, 2, 1, white)
+  expect Simulator.settled(panel, canvas, 0).to_pgm()
+    == concat(["P5\n3 2\n255\n", [0, 255, 255, 0, 0, 0]])
+}
+
+test "a frame of another size is refused, and there's nothing outside the panel" {
+  var simulator = Simulator(sample_panel(), 2, 1, 0)
+  frame = Display(sample_panel(), each(Canvas(1, 1), Canvas(2, 2)), 0).frame
+  expect simulator.drive(frame) fails WrongSize { width: 2, height: 1 }
+  expect simulator.brightness_at(each(-1, 2), 0) is none
+  expect simulator.brightness_at(0, each(-1, 1)) is none
+}
