@@ -2,8 +2,8 @@
 //
 // In each frame, each pixel has a rank from 0 up to the cycle's length, and it's on if its rank is
 // below the number of frames that its gray is assigned. Moving one frame on, one pixel right or one
-// pixel down each adds a fixed stride to the rank, modulo the length. Every stride visits every
-// rank, so a pixel gets exactly its frames, and its neighbors get theirs at other times.
+// pixel down each adds a fixed stride to the rank, modulo the length. The frames visit every
+// rank, so a pixel gets exactly its share of them, and its neighbors get theirs at other times.
 
 part cycle_laws
 
@@ -25,21 +25,21 @@ pub type Cycle {
   x_stride: Length,
   y_stride: Length,
 }
-  claim visits_every_rank(@frame_stride, @length)
-  claim visits_every_rank(@x_stride, @length) and visits_every_rank(@y_stride, @length)
+  claim visits_every_rank(@frame_stride, @length) and visits_every_rank(@x_stride, @length)
+  claim @y_stride < @length or @length == 1
 
 internal fn Cycle.new(length: Length) -> Cycle {
   claim result.length == length
 
   // The golden ratio spreads a pixel's pulses evenly in time, and the plastic number and its square
-  // spread the lit pixels evenly over the screen. Equal strides there would draw diagonal stripes.
-  x_stride = stride_near(755, length, unlike: none)
-  Cycle {
-    length,
-    frame_stride: stride_near(618, length, unlike: none),
-    x_stride,
-    y_stride: stride_near(570, length, unlike: x_stride),
-  }
+  // spread the lit pixels evenly over the screen.
+  frame_stride = stride_near(618, length, unlike: none) else 1
+  x_stride = stride_near(755, length, unlike: none) else 1
+
+  // Equal strides across and down would put diagonal neighbors in step, which shows as stripes.
+  // Cycles of 4 and 6 have no second stride that visits every rank, so they move by half a cycle.
+  y_stride = stride_near(570, length, unlike: x_stride) else length.ceil_div(2)
+  Cycle { length, frame_stride, x_stride, y_stride }
 }
 
 // Returns how many frames of the cycle a pixel of this gray is on for.
@@ -73,12 +73,12 @@ internal fn Cycle.threshold(self, rank: Rank) -> Gray {
   u8((255 * rank + 127) / @length)
 }
 
-// Returns a stride that visits every rank, as near as possible to a share of the length. It isn't
-// `unlike`, forward or backward, unless there's no other.
-fn stride_near(thousandths: u16, length: Length, unlike: Length?) -> Length {
-  claim visits_every_rank(result, length)
+// Looks for a stride that visits every rank, as near as possible to a share of the length, and that
+// isn't `unlike` either forward or backward.
+fn stride_near(thousandths: u16, length: Length, unlike: Length?) -> Length? {
+  claim if result is some(stride) { stride < length and visits_every_rank(stride, length) }
 
-  var best: Length = 1, best_distance = Int.max_value()
+  var best: Length? = none, best_distance = Int.max_value()
   for stride in 1..length {
     if unlike is some(other) and (stride == other or stride == length - other) { continue }
     distance = (1000 * stride - thousandths * length).abs()

@@ -28,9 +28,8 @@ test "neighbors blink out of step, at every length" {
   }
 }
 
-test "diagonal neighbors do too, unless the cycle is too short to have two strides" {
-  for length in 2..=max_length {
-    if length is 2 | 3 | 4 | 6 { continue }
+test "diagonal neighbors do too, once there are enough frames for a square of four" {
+  for length in 4..=max_length {
     cycle = Cycle(length)
     here = blinks(cycle, 128, 5, 9)
     expect here != blinks(cycle, 128, 6, 10) and here != blinks(cycle, 128, 4, 10)
@@ -42,5 +41,9 @@ test "a flat gray is as bright in every frame" (length: Length, gray: Gray, fram
   row = List.filled_by(length, i => cycle.is_on(gray, at + i, 3, frame))
   column = List.filled_by(length, i => cycle.is_on(gray, 3, at + i, frame))
   expect row.count(is_on => is_on) == cycle.frames_on(gray)
-  expect column.count(is_on => is_on) == cycle.frames_on(gray)
+  if length is 4 | 6 {
+    expect column == List.filled_by(length, i => column[i % 2])
+  } else {
+    expect column.count(is_on => is_on) == cycle.frames_on(gray)
+  }
 }

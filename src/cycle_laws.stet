@@ -40,7 +40,6 @@ pub proof fn neighbors_are_out_of_step(cycle: Cycle, gray: Gray, x: u32, y: u32)
   spec down =
     frame_with_rank(cycle, cycle.rank(x, y, 0), max(0, cycle.frames_on(gray) - cycle.y_stride))
   never_back_early(cycle.x_stride, cycle.length, 1)
-  never_back_early(cycle.y_stride, cycle.length, 1)
   every_rank_has_a_frame(cycle, cycle.rank(x, y, 0), max(0, cycle.frames_on(gray) - cycle.x_stride))
   every_rank_has_a_frame(cycle, cycle.rank(x, y, 0), max(0, cycle.frames_on(gray) - cycle.y_stride))
   frames_add_a_stride(cycle, x, y, across)
