@@ -1,0 +1,43 @@
+// Times each job on a screen of the given width and height, or 320 by 240. Build it to run it.
+import error
+import frostgray { Canvas, Display, Panel, Row, Simulator }
+
+fn main() {
+  (width, height) = match Env.args().map(arg => Size.of(try arg.to_int())) {
+    [] => (320, 240)
+    [some(across), some(down)] => (across, down)
+    else => fail error.other("give a width and a height, or neither")
+  }
+
+  // At -50 °C this panel gets the longest cycle, whose masks take the most memory.
+  panel = Panel(8ms, 10.0, [Row { celsius: -50, response: 30s }, Row { celsius: 0, response: 1s }])
+  var canvas = Canvas(width, height)
+  time("clear", round => canvas.clear(u8.wrap(round)))
+  time("a line from corner to corner", round => canvas.line(0, 0, width, height, u8.wrap(round)))
+  time("26 letters", round => canvas.text(1, 3, "abcdefghijklmnopqrstuvwxyz", u8.wrap(round)))
+
+  var display = Display(panel, canvas, -50)
+  time("a frame of the longest cycle", _ => display.advance())
+  time("show", _ => display.show(canvas))
+  time("set_temperature", round => display.set_temperature(-50 + round % 50))
+
+  var simulator = Simulator(panel, width, height, -50)
+  time("a simulated frame", _ => simulator.drive(display.frame))
+  time("a settled preview", _ => { simulator = Simulator.settled(panel, canvas, -50) })
+}
+
+// Doubles the number of rounds until they take long enough to measure.
+fn time<E>(name: Str, job: fn(Int) fails E) fails E {
+  var rounds = 1
+  loop {
+    start = Clock.monotonic()
+    for round in 0..rounds { job(round) }
+    elapsed = Clock.monotonic() - start
+    if elapsed >= 200ms {
+      micros = F64(elapsed.micros()) / F64(rounds)
+      return Console.print("{micros.to_fixed(2).pad_start(12)} us  {name}")
+    }
+
+    rounds *= 2
+  }
+}
