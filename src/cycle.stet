@@ -28,9 +28,16 @@ pub type Cycle {
   claim visits_every_rank(@frame_stride, @length) and visits_every_rank(@x_stride, @length)
   claim @y_stride < @length or @length == 1
 
+// The strides are found when the package is built, so that changing the cycle takes no search.
+const cycles: List<Cycle> = List.filled_by(max_length, at => design_cycle(at + 1))
+
 internal fn Cycle.new(length: Length) -> Cycle {
   claim result.length == length
 
+  cycles[length - 1]
+}
+
+fn design_cycle(length: Length) -> Cycle {
   // The golden ratio spreads a pixel's pulses evenly in time, and the plastic number and its square
   // spread the lit pixels evenly over the screen.
   frame_stride = stride_near(618, length, unlike: none) else 1
