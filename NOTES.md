@@ -12,3 +12,15 @@
 4. The cycle is the longest one that stays within the flicker limit.
 5. A new picture or temperature takes effect only between cycles, and then all at once.
 6. Drawing changes the pixels of the shape and no others, however far off the screen it reaches.
+
+## Other rules
+- If even two frames would flicker too much, the cycle is one frame, and each gray is shown as the nearer of black and white.
+- A gray near enough to black or white is shown as that, so a faint mark can vanish in a short cycle.
+- Diagonal neighbors are out of step too, in cycles of four frames or more.
+- Temperatures are whole degrees Celsius. Between two rows, the response time follows a straight line.
+- The table's rows can be in any order. A table is refused if it's empty, has a time that isn't above zero, or has two different times for one temperature. So is a frame time that isn't above zero, or a flicker limit outside 0 to 100.
+- The simulated crystals close a fixed share of the gap in each frame, and rise as fast as they fall. A gray is a share of the time, with no gamma correction.
+- A canvas starts black, and a display's frame is black until its first `advance`.
+- `show` copies the canvas, replaces any picture that's still waiting, and refuses a canvas of another size.
+- A fill whose width or height isn't positive draws nothing. A line includes both ends, and is the same from either one.
+- Text has a 6 by 9 cell and no background. The font has printable ASCII and ° ± ² ³ µ. A newline starts another line, and any other character is drawn as an empty box.

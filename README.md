@@ -1,2 +1,62 @@
 # frostgray
-Draws gray shapes on a black-and-white panel by cycling bit planes, and adjusts the cycle as cold slows the crystals.
+Draws gray fills, lines and text on a panel whose pixels are only on or off. It makes each gray by blinking a pixel through a cycle of one-bit frames, with its neighbors out of step. From your table of response times, it picks the longest cycle that stays within your flicker limit, so as cold slows the crystals, you get more grays.
+
+Add it to a program with `stet add DIR field/frostgray`, where DIR is this folder.
+
+```stet
+import codec
+import field/frostgray { Canvas, Display, Panel, Row, Simulator, black, white }
+import io
+
+fn main() {
+  panel = Panel(frame_time: 8ms, flicker_limit: 10.0, table: [
+    Row { celsius: -20, response: 2s },
+    Row { celsius: 25, response: 150ms },
+  ])
+
+  var canvas = Canvas(128, 64)
+  canvas.clear(white)
+  canvas.fill(8, 24, 112, 32, 170)
+  canvas.line(8, 55, 119, 24, black)
+  canvas.text(8, 8, "Firn at -18°C", 60)
+
+  var display = Display(panel, canvas, celsius: -18)
+  for _ in 0..display.cycle().length {
+    display.advance()  // An instrument does this every 8 ms, and sends each row to its panel.
+    Console.print(codec.hex(display.frame.row(30)))
+  }
+
+  io.save("preview.pgm", Simulator.settled(panel, canvas, celsius: -18).to_pgm())
+}
+```
+
+| Type | What it's for |
+|-|-|
+| `Panel` | The frame time, the flicker limit in percent, and 10%-to-90% response times by temperature. `cycle_at(celsius)` says which cycle it would choose, and `flicker(length, celsius)` why. |
+| `Canvas` | `clear`, `fill`, `line`, `text` and `gray_at`. Grays run from 0 (black, always off) to 255 (white, always on). If your panel's pixels are dark when they're on, invert the bytes that you send. |
+| `Display` | `advance()` makes the next `frame`. `show(canvas)` and `set_temperature(celsius)` take effect when the cycle ends. |
+| `Frame` | `row(y)` has eight pixels in each byte, with the leftmost in the highest bit. |
+| `Cycle` | Its `length`, and `frames_on(gray)`, the number of frames that a gray is assigned. |
+| `Simulator` | `settled` previews a still picture. To watch one change, start from `Simulator(panel, width, height, celsius)` and `drive` it with frames. Read it with `brightness_at` or `to_pgm`. |
+
+The package uses no clock, file or device, so the timing is yours. NOTES.md says how flicker is measured.
+
+`stet run demo/main.stet` draws an ice radar plot, and saves previews of it at four temperatures in previews/. `stet build bench/main.stet -o tmp/bench && tmp/bench` times each job. On one x86-64 core with AVX2, a frame took 1.5 µs at 320 by 240, and 150 µs at 3840 by 2160. A canvas takes a byte for each pixel, and a display keeps two of them, a frame and 64 KB of masks.
+
+## What's proved
+Of the blinking pattern, as `Cycle.is_on` defines it for one pixel:
+- Over a cycle, a pixel is on for exactly its assigned number of frames, and that's the number that comes nearest to its gray.
+- Black is never on, and white is never off.
+- Two pixels of one blinking gray, side by side or one above the other, differ in at least one frame of the cycle.
+
+Of the panel and the display:
+- The chosen cycle is within the flicker limit, as `Panel.flicker` measures it, and no longer one of up to 255 frames is.
+- A display's picture and cycle never change in the middle of a cycle. Each cycle starts with the last picture that it accepted, and the cycle for the last temperature that it was given.
+- Drawing, `show`, `set_temperature` and `advance` never allocate.
+
+## What's only tested
+- That a display's frames, which are made with word-wide masks, follow the pattern above. They're compared with frames that are made a pixel at a time. Every mask of every cycle is tried, and so is the comparison of every pair of grays.
+- Fills, lines and text, against a plain canvas, and at the extremes of Int.
+- Reading the table, the simulator, and the formula in `Panel.flicker`, which is compared with the flicker that's measured on the simulator. Nothing has been tried on a real panel.
+
+Indexes and sizes are checked at run time, so asking a frame for a row or a pixel that it doesn't have panics.
