@@ -33,7 +33,11 @@ internal fn Canvas.copy_from(edit self, other: Canvas) {
   @tiles.copy_from(other.tiles)
 }
 
-pub fn Canvas.clear(edit self, gray: Gray) { @fill(0, 0, @width, @height, gray) }
+pub fn Canvas.clear(edit self, gray: Gray) {
+  claim never allocates
+
+  @fill(0, 0, @width, @height, gray)
+}
 
 // Fills a rectangle whose top left pixel is at x, y. It's empty unless both its sizes are positive.
 pub simd fn Canvas.fill(edit self, x: Int, y: Int, width: Int, height: Int, gray: Gray) {

@@ -19,6 +19,7 @@ pub type Display {
   claim @position < @masks.cycle.length
   claim @next_picture.width == @picture.width and @next_picture.height == @picture.height
   claim @frame.width == @picture.width and @frame.height == @picture.height
+  claim every pub method { identical(@panel, old @panel) }
 
   // Nothing changes in the middle of a cycle.
   claim every pub method {
