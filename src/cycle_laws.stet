@@ -14,11 +14,6 @@ pub proof fn is_on_for_exactly_its_frames(cycle: Cycle, gray: Gray, x: Size, y: 
   }
 
   frames_below(cycle, start, cycle.frames_on(gray))
-  count_same(
-    range_list(0, cycle.length),
-    frame => cycle.is_on(gray, x, y, frame),
-    frame => rank_after(cycle, start, frame) < cycle.frames_on(gray),
-  )
 }
 
 // If a gray blinks at all, there's a frame in which a pixel is on and the one to its right is off,
@@ -46,6 +41,8 @@ pub proof fn neighbors_are_out_of_step(cycle: Cycle, gray: Gray, x: u32, y: u32)
   frames_add_a_stride(cycle, x, y, down)
   pixels_add_a_stride(cycle, x, y, across)
   pixels_add_a_stride(cycle, x, y, down)
+
+  // These are the frames that the two claims say exist.
   prove cycle.is_on(gray, x, y, across) and not cycle.is_on(gray, Int(x) + 1, y, across)
   prove cycle.is_on(gray, x, y, down) and not cycle.is_on(gray, x, Int(y) + 1, down)
 }
@@ -71,34 +68,11 @@ proof fn pixels_add_a_stride(cycle: Cycle, x: u32, y: u32, frame: Size) {
     == (cycle.rank(x, y, frame) + cycle.x_stride) % cycle.length
   claim cycle.rank(x, Int(y) + 1, frame)
     == (cycle.rank(x, y, frame) + cycle.y_stride) % cycle.length
-
-  spec n = cycle.length
-  one_more_stride(x, cycle.x_stride, y % n * cycle.y_stride + frame % n * cycle.frame_stride, n)
-  one_more_stride(y, cycle.y_stride, x % n * cycle.x_stride + frame % n * cycle.frame_stride, n)
-}
-
-proof fn one_more_stride(steps: Int, stride: Length, rest: Int, length: Length) {
-  require steps >= 0, rest >= 0
-  claim ((steps + 1) % length * stride + rest) % length
-    == ((steps % length * stride + rest) % length + stride) % length
-
-  remainder_adds(steps, 1, length)
-  remainder_adds(steps % length * stride + rest, stride, length)
-  if steps % length + 1 == length {
-    division_is_unique(length * stride + rest, length, stride + rest / length, rest % length)
-  }
 }
 
 proof fn remainder_adds(a: Int, b: Int, length: Length) {
   require a >= 0, b >= 0
   claim (a % length + b) % length == (a + b) % length
-
-  division_is_unique(
-    a + b,
-    length,
-    a / length + (a % length + b) / length,
-    (a % length + b) % length,
-  )
 }
 
 proof fn ranks_differ(cycle: Cycle, start: Rank, early: Int, late: Int) {
