@@ -1,7 +1,7 @@
 # frostgray
 Draws gray fills, lines and text on a panel whose pixels are only on or off. It makes each gray by blinking a pixel through a cycle of one-bit frames, with its neighbors out of step. From your table of response times, it picks the longest cycle that stays within your flicker limit, so as cold slows the crystals, you get more grays.
 
-Add it to a program with `stet add DIR field/frostgray`, where DIR is this folder.
+Add it to a program with `stet add DIR field/frostgray`, where DIR is this folder. This example saves a picture, so it also needs `may edit preview.pgm` among the limits in your package.stet.
 
 ```stet
 import codec
