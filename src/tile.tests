@@ -1,10 +1,8 @@
-import arrays
-
 test "every pair of grays is compared correctly" {
   // The tile has each of the 256 grays once.
   var ramp = Tile()
   for column in 0..tile_width {
-    ramp.shift_in(arrays.map([0, 64, 128, 192], at => u8(at + column)))
+    ramp.shift_in([u8(column), u8(64 + column), u8(128 + column), u8(192 + column)])
   }
 
   for threshold in 0..=255 {
