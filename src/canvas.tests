@@ -1,4 +1,4 @@
-import ./plain { PlainCanvas }
+import ./plain { PlainCanvas, sketch }
 
 // These reach across three tiles each way, and a little beyond the canvas.
 type Width = Int where 0 <= it <= 140
@@ -71,24 +71,12 @@ test "a fill can start and end anywhere" {
   }
 }
 
-// Returns the canvas's rows, with # for each pixel that isn't black.
-fn Canvas.sketch(self) -> List<Text> {
-  List.filled_by(@height, y => {
-    var row = ""
-    for x in 0..@width {
-      row.push(if @gray_at(x, y) == 0 { '.' } else { '#' })
-    }
-
-    row
-  })
-}
-
 test "a line includes its ends, and is the same from either of them" {
   var canvas = Canvas(6, 3)
   (x0, y0, x1, y1) = each((0, 0, 4, 2), (4, 2, 0, 0))
   canvas.line(x0, y0, x1, y1, 9)
   canvas.line(5, 0, 5, 0, 9)
-  expect canvas.sketch() == [
+  expect sketch(canvas) == [
     "#....#",
     ".##...",
     "...##.",
@@ -117,7 +105,7 @@ test "the longest lines are quick, and land on the right pixels" {
   canvas.line(5, high, 5, low, 9)
   canvas.line(low, 2, high, 3, 9)  // It's halfway between its two rows just left of the canvas.
   canvas.line(low, high, high, low, 9)  // This is x + y = -1, which just misses.
-  expect canvas.sketch() == [
+  expect sketch(canvas) == [
     "#....#",
     ".#...#",
     "..#..#",
@@ -142,7 +130,7 @@ test "a line's ends can be anywhere" {
 test "text is drawn a character at a time, and a newline starts another line" {
   var canvas = Canvas(24, 12)
   canvas.text(1, 0, "-4°g\nT雪", 9)
-  expect canvas.sketch() == [
+  expect sketch(canvas) == [
     "..........#...##........",
     ".........##..#..#.......",
     "........#.#..#..#...####",

@@ -1,7 +1,141 @@
+import ./canvas { Canvas }
+import ./plain { sketch }
+
+const characters: List<Char> = List.filled_by(95, i => Char(u8(32 + i))) + "°±²³µ".char_list()
+
 test "each character has a glyph of its own" {
-  chars = List.filled_by(95, i => Char(u8(32 + i))) + "°±²³µ".char_list()
-  glyphs = Set.of(chars.map(char => glyph_for(char)))
-  expect glyphs.size == chars.size and not glyphs.has(empty_box)
+  glyphs = Set.of(characters.map(char => glyph_for(char)))
+  expect glyphs.size == characters.size and not glyphs.has(empty_box)
 }
 
 test "any other character is an empty box" { expect glyph_for(each('\t', 'é', '雪')) == empty_box }
+
+test "every character is drawn as it is in the specimens" {
+  expect characters.all(char => specimens.any(((text, _)) => text.char_list().has(char)))
+  for (text, picture) in specimens {
+    var canvas = Canvas(text.char_count() * char_width, glyph_height)
+    canvas.text(0, 0, text, 255)
+    expect sketch(canvas) == picture
+  }
+}
+
+// These spell something where they can, so that a glyph under the wrong heading is easy to see.
+const specimens: List<(Text, List<Text>)> = [
+  (
+    "-0123456789.",
+    [
+      ".......###....#....###...###.....#..#####...##..#####..###...###........",
+      "......#...#..##...#...#.#...#...##..#......#........#.#...#.#...#.......",
+      "......#..##...#.......#.....#..#.#..####..#........#..#...#.#...#.......",
+      "#####.#.#.#...#......#....##..#..#......#.####....#....###...####.......",
+      "......##..#...#.....#.......#.#####.....#.#...#..#....#...#.....#.......",
+      "......#...#...#....#....#...#....#..#...#.#...#..#....#...#....#...##...",
+      ".......###...###..#####..###.....#...###...###...#.....###...##....##...",
+      "........................................................................",
+    ],
+  ),
+  (
+    "THE QUICK BROWN",
+    [
+      "#####.#...#.#####........###..#...#..###...###..#...#.......####..####...###..#...#.#...#.",
+      "..#...#...#.#...........#...#.#...#...#...#...#.#..#........#...#.#...#.#...#.#...#.#...#.",
+      "..#...#...#.#...........#...#.#...#...#...#.....#.#.........#...#.#...#.#...#.#...#.##..#.",
+      "..#...#####.####........#...#.#...#...#...#.....##..........####..####..#...#.#.#.#.#.#.#.",
+      "..#...#...#.#...........#.#.#.#...#...#...#.....#.#.........#...#.#.#...#...#.#.#.#.#..##.",
+      "..#...#...#.#...........#..#..#...#...#...#...#.#..#........#...#.#..#..#...#.##.##.#...#.",
+      "..#...#...#.#####........##.#..###...###...###..#...#.......####..#...#..###..#...#.#...#.",
+      "..........................................................................................",
+    ],
+  ),
+  (
+    "FOX JUMPS OVER",
+    [
+      "#####..###..#...#.........###.#...#.#...#.####...####........###..#...#.#####.####..",
+      "#.....#...#.#...#..........#..#...#.##.##.#...#.#...........#...#.#...#.#.....#...#.",
+      "#.....#...#..#.#...........#..#...#.#.#.#.#...#.#...........#...#.#...#.#.....#...#.",
+      "####..#...#...#............#..#...#.#.#.#.####...###........#...#.#...#.####..####..",
+      "#.....#...#..#.#...........#..#...#.#...#.#.........#.......#...#.#...#.#.....#.#...",
+      "#.....#...#.#...#.......#..#..#...#.#...#.#.........#.......#...#..#.#..#.....#..#..",
+      "#......###..#...#........##....###..#...#.#.....####.........###....#...#####.#...#.",
+      "....................................................................................",
+    ],
+  ),
+  (
+    "A LAZY DOG! µ²³",
+    [
+      ".###........#......###..#####.#...#.......####...###...###....#................##...###...",
+      "#...#.......#.....#...#.....#.#...#.......#...#.#...#.#...#...#..................#....##..",
+      "#...#.......#.....#...#....#...#.#........#...#.#...#.#.......#.........#...#...#......#..",
+      "#####.......#.....#####...#.....#.........#...#.#...#.#.###...#.........#...#..###..###...",
+      "#...#.......#.....#...#..#......#.........#...#.#...#.#...#...#.........#...#.............",
+      "#...#.......#.....#...#.#.......#.........#...#.#...#.#...#.............##..#.............",
+      "#...#.......#####.#...#.#####...#.........####...###...####...#.........#.##..............",
+      "........................................................................#.................",
+    ],
+  ),
+  (
+    "the quick brown",
+    [
+      ".#....#...............................#.........#...........#.............................",
+      ".#....#.........................................#...........#.............................",
+      "###...####...###.........####.#...#..##....###..#..#........####..#.##...###..#...#.####..",
+      ".#....#...#.#...#.......#...#.#...#...#...#.....#.#.........#...#.##..#.#...#.#...#.#...#.",
+      ".#....#...#.#####.......#...#.#...#...#...#.....##..........#...#.#.....#...#.#.#.#.#...#.",
+      ".#..#.#...#.#............####.#..##...#...#...#.#.#.........#...#.#.....#...#.#.#.#.#...#.",
+      "..##..#...#..###............#..##.#..###...###..#..#........####..#......###...#.#..#...#.",
+      "............................#.............................................................",
+    ],
+  ),
+  (
+    "fox jumps over",
+    [
+      "..##.......................#........................................................",
+      ".#..#...............................................................................",
+      ".#.....###..#...#.........##..#...#.##.#..####...####........###..#...#..###..#.##..",
+      "###...#...#..#.#...........#..#...#.#.#.#.#...#.#...........#...#.#...#.#...#.##..#.",
+      ".#....#...#...#............#..#...#.#.#.#.#...#..###........#...#.#...#.#####.#.....",
+      ".#....#...#..#.#...........#..#..##.#.#.#.####......#.......#...#..#.#..#.....#.....",
+      ".#.....###..#...#.......#..#...##.#.#.#.#.#.....####.........###....#....###..#.....",
+      ".........................##...............#.........................................",
+    ],
+  ),
+  (
+    "a lazy dog? ±°",
+    [
+      ".............##...............................#..............###..........#....##...",
+      "..............#...............................#.............#...#.........#...#..#..",
+      ".###..........#....###..#####.#...#........####..###...####.....#.......#####.#..#..",
+      "....#.........#.......#....#..#...#.......#...#.#...#.#...#....#..........#....##...",
+      ".####.........#....####...#...#...#.......#...#.#...#.#...#...#...........#.........",
+      "#...#.........#...#...#..#.....####.......#...#.#...#..####.........................",
+      ".####........###...####.#####.....#........####..###......#...#.........#####.......",
+      "...............................###.....................###..........................",
+    ],
+  ),
+  (
+    "(<[\{}]>)+*/=%^~",
+    [
+      "...#.....#...###.....##.##.....###...#.....#....................#.......##......#.........",
+      "..#.....#....#......#.....#......#....#.....#.....#.....#.......#.......##..#..#.#........",
+      ".#.....#.....#......#.....#......#.....#.....#....#...#.#.#....#..#####....#..#...#..#....",
+      ".#....#......#.....#.......#.....#......#....#..#####..###....#...........#.........#.#.#.",
+      ".#.....#.....#......#.....#......#.....#.....#....#...#.#.#..#....#####..#.............#..",
+      "..#.....#....#......#.....#......#....#.....#.....#.....#...#...........#..##.............",
+      "...#.....#...###.....##.##.....###...#.....#................#..............##.............",
+      "..........................................................................................",
+    ],
+  ),
+  (
+    "\"'`,:;_|\\#$&@",
+    [
+      ".#.#....#....#..............................#...#......#.#....#....##....###..",
+      ".#.#....#.....#..........##....##...........#...#......#.#...####.#..#..#...#.",
+      ".........................##....##...........#....#....#####.#.#...#.#...#.###.",
+      "............................................#.....#....#.#...###...#....#.#.#.",
+      ".........................##.................#......#..#####...#.#.#.#.#.#.###.",
+      "...................##....##....##...........#.......#..#.#..####..#..#..#.....",
+      "....................#...........#...........#.......#..#.#....#....##.#..###..",
+      "...................#...........#....#####.....................................",
+    ],
+  ),
+]

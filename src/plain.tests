@@ -77,3 +77,15 @@ pub fn PlainCanvas.frame_rows(self, cycle: Cycle, number: Size) -> List<List<u8>
 pub fn rows_of(frame: Frame) -> List<List<u8>> {
   List.filled_by(frame.height, y => copy frame.row(y))
 }
+
+// Returns the canvas's rows, with # for each pixel that isn't black.
+pub fn sketch(canvas: Canvas) -> List<Text> {
+  List.filled_by(canvas.height, y => {
+    var row = ""
+    for x in 0..canvas.width {
+      row.push(if canvas.gray_at(x, y) == 0 { '.' } else { '#' })
+    }
+
+    row
+  })
+}
