@@ -47,3 +47,44 @@ test "a flat gray is as bright in every frame" (length: Length, gray: Gray, fram
     expect column.count(is_on => is_on) == cycle.frames_on(gray)
   }
 }
+
+// Returns how far the number of these pixels that are lit gets from their share, for any gray.
+fn worst_imbalance(cycle: Cycle, ranks: [Rank]) -> F64 {
+  var with_rank = [0; max_length]
+  for rank in ranks { with_rank[rank] += 1 }
+
+  var lit = 0, worst = 0
+  for frames_on in 1..=cycle.length {
+    lit += with_rank[frames_on - 1]
+    worst = max(worst, (lit * cycle.length - ranks.size * frames_on).abs())
+  }
+
+  F64(worst) / F64(cycle.length)
+}
+
+// Over a cycle, the window in the corner goes through every pattern that a window elsewhere has.
+fn worst_window(cycle: Cycle, width: Size, height: Size) -> F64 {
+  var worst = 0.0
+  for frame in 0..cycle.length {
+    ranks = List.filled_by(width * height, at => cycle.rank(at % width, at / width, frame))
+    worst = max(worst, worst_imbalance(cycle, ranks))
+  }
+
+  worst
+}
+
+test "the lit pixels of a flat gray are spread evenly, in every frame of every cycle" {
+  cycle = Cycle(each(1..max_length + 1))
+  expect worst_window(cycle, 8, 8) < 6.0
+  expect worst_window(cycle, 16, 1) < 4.0
+
+  // In cycles of 4 and 6, a column has only two ranks.
+  expect worst_window(cycle, 1, 16) < if cycle.length is 4 | 6 { 6.0 } else { 4.0 }
+}
+
+test "a pixel's lit frames are spread evenly over every cycle" {
+  cycle = Cycle(each(1..max_length + 1))
+  for first in 0..cycle.length {
+    expect worst_imbalance(cycle, List.filled_by(16, at => cycle.rank(0, 0, first + at))) < 4.0
+  }
+}

@@ -27,6 +27,23 @@ test "over a cycle, each pixel is on for its frames, and black and white hold st
   }
 }
 
+test "a flat gray in a long cycle lights each 8 by 8 block about as much, in every frame" {
+  gray = each(u8(40), 128, 200)
+  var canvas = Canvas(72, 16)
+  canvas.clear(gray)
+  var display = Display(sample_panel(), canvas, -40)
+  for _ in 0..138 {
+    display.advance()
+    for top in [0, 8] {
+      for byte in 0..9 {
+        var lit = 0
+        for y in top..top + 8 { lit += display.frame.row(y)[byte].count_ones() }
+        expect (F64(lit) - 64.0 * F64(gray) / 255.0).abs() < 6.0
+      }
+    }
+  }
+}
+
 test "a new picture and a new temperature wait for the cycle to end" {
   var display = Display(sample_panel(), flat(black), 25)
   display.advance()
