@@ -4,6 +4,8 @@
 
 import ./cycle { Gray }
 
+part tile_laws
+
 internal const tile_width = 64
 internal const tile_height = 4
 
@@ -18,13 +20,38 @@ internal const no_bits: Bits = [0; tile_height]
 // planes[n] has bit n of each pixel's gray. A new tile is black.
 internal type Tile { planes: [Bits; 8] = [no_bits; 8] }
 
-internal fn Tile.new() -> Tile { Tile {} }
+internal fn Tile.new() -> Tile {
+  claim every line in 0..tile_height {
+    every column in 0..tile_width { result.pixel(column, line) == 0 }
+  }
+
+  Tile {}
+}
 
 internal inline fn column_bit(column: Column) -> u64 { u64(1) << (tile_width - 1 - column) }
 
+// Whether a line's word has this column's bit. It has none outside the tile.
+internal spec fn has_column(word: u64, column: Int) -> Bool {
+  opaque
+  has_bit(word, tile_width - 1 - column)
+}
+
+// A pixel's gray. Other modules' proofs use this, and never look at the planes.
+internal spec fn Tile.pixel(self, column: Int, line: Line) -> Int {
+  opaque
+
+  claim 0 <= result <= 255
+
+  @low_bits(column, line, 8)
+}
+
 internal fn Tile.gray_at(self, column: Column, line: Line) -> Gray {
+  claim result == @pixel(column, line)
+
   var gray: Gray = 0
   for plane in 0..8 {
+    invariant gray == @low_bits(column, line, plane)
+
     if @planes[plane][line] & column_bit(column) != 0 { gray |= u8(1) << plane }
   }
 
@@ -33,7 +60,32 @@ internal fn Tile.gray_at(self, column: Column, line: Line) -> Gray {
 
 // Sets the covered pixels to a gray.
 internal inline fn Tile.paint(edit self, cover: Bits, gray: Gray) {
+  claim every line in 0..tile_height {
+    every column in 0..tile_width {
+      @pixel(column, line)
+        == if has_column(cover[line], column) { gray } else { (old self).pixel(column, line) }
+    }
+  } by {
+    planes_spell(old self, column, line, u8((old self).pixel(column, line)))
+    planes_spell(self, column, line, u8((old self).pixel(column, line)))
+    planes_spell(self, column, line, gray)
+  }
+
   for plane in 0..8 {
+    invariant every later in plane..8 { @planes[later] == (old @planes)[later] }
+    invariant every done in 0..plane {
+      every line in 0..tile_height {
+        every column in 0..tile_width {
+          has_column(@planes[done][line], column)
+            == if has_column(cover[line], column) {
+              has_bit(gray, done)
+            } else {
+              has_column((old @planes)[done][line], column)
+            }
+        }
+      }
+    }
+
     ink = u64(0) -% u64((gray >> plane) & 1)
     for line in 0..tile_height {
       @planes[plane][line] = (@planes[plane][line] & ~cover[line]) | (ink & cover[line])
@@ -43,7 +95,35 @@ internal inline fn Tile.paint(edit self, cover: Bits, gray: Gray) {
 
 // Moves every pixel one to the left, and puts these grays in the last column.
 internal inline fn Tile.shift_in(edit self, grays: [Gray; tile_height]) {
+  claim every line in 0..tile_height {
+    every column in 0..tile_width {
+      @pixel(column, line)
+        == if column == tile_width - 1 { grays[line] } else { (old self).pixel(column + 1, line) }
+    }
+  } by {
+    if column < tile_width - 1 {
+      planes_spell(old self, column + 1, line, u8((old self).pixel(column + 1, line)))
+      planes_spell(self, column, line, u8((old self).pixel(column + 1, line)))
+    }
+
+    planes_spell(self, column, line, grays[line])
+  }
+
   for plane in 0..8 {
+    invariant every later in plane..8 { @planes[later] == (old @planes)[later] }
+    invariant every done in 0..plane {
+      every line in 0..tile_height {
+        every column in 0..tile_width {
+          has_column(@planes[done][line], column)
+            == if column == tile_width - 1 {
+              has_bit(grays[line], done)
+            } else {
+              has_column((old @planes)[done][line], column + 1)
+            }
+        }
+      }
+    }
+
     for line in 0..tile_height {
       @planes[plane][line] = (@planes[plane][line] <<% 1) | u64((grays[line] >> plane) & 1)
     }
@@ -52,16 +132,22 @@ internal inline fn Tile.shift_in(edit self, grays: [Gray; tile_height]) {
 
 // Returns the pixels that are brighter here than in the other tile.
 internal inline fn Tile.brighter_than(self, other: Tile) -> Bits {
-  tested claim every line in 0..tile_height {
+  claim every line in 0..tile_height {
     every column in 0..tile_width {
-      (result[line] & column_bit(column) != 0)
-        == (@gray_at(column, line) > other.gray_at(column, line))
+      has_column(result[line], column) == (@pixel(column, line) > other.pixel(column, line))
     }
   }
 
   // The highest plane in which two grays differ decides, so each one overrules those below it.
   var brighter = no_bits
   for plane in 0..8 {
+    invariant every line in 0..tile_height {
+      every column in 0..tile_width {
+        has_column(brighter[line], column)
+          == (@low_bits(column, line, plane) > other.low_bits(column, line, plane))
+      }
+    }
+
     for line in 0..tile_height {
       ours = @planes[plane][line]
       differs = ours ^ other.planes[plane][line]
