@@ -67,8 +67,27 @@ pub fn Cycle.is_on(self, gray: Gray, x: Size, y: Size, frame: Size) -> Bool {
 }
 
 internal fn Cycle.rank(self, x: Size, y: Size, frame: Size) -> Rank {
+  claim result == @exact_rank(x, y, frame)
+
   offset = x % @length * @x_stride + y % @length * @y_stride
   (offset + frame % @length * @frame_stride) % @length
+}
+
+// The same rank, without the remainders that keep its products small.
+internal spec fn Cycle.exact_rank(self, x: Int, y: Int, frame: Int) -> Int {
+  opaque
+
+  require x >= 0, y >= 0, frame >= 0
+  claim 0 <= result < @length
+
+  (x * @x_stride + y * @y_stride + frame * @frame_stride) % @length
+}
+
+// Adds modulo the length, without the cost of dividing.
+internal inline fn add_ranks(a: Int, b: Int, length: Length) -> Int {
+  proved require 0 <= a < length, 0 <= b < length
+
+  if a + b < length { a + b } else { a + b - length }
 }
 
 // Returns the brightest gray that's off at this rank.

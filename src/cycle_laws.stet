@@ -47,6 +47,23 @@ pub proof fn neighbors_are_out_of_step(cycle: Cycle, gray: Gray, x: u32, y: u32)
   prove cycle.is_on(gray, x, y, down) and not cycle.is_on(gray, x, Int(y) + 1, down)
 }
 
+// Moving by some pixels adds the same to the rank, wherever the move starts.
+internal proof fn ranks_add(cycle: Cycle, x: Int, y: Int, frame: Int, right: Int, down: Int) {
+  require x >= 0, y >= 0, frame >= 0, right >= 0, down >= 0
+  claim cycle.exact_rank(x + right, y + down, frame)
+    == add_ranks(cycle.exact_rank(x, y, frame), cycle.exact_rank(right, down, 0), cycle.length)
+}
+
+internal proof fn every_rank_has_a_column(cycle: Cycle, rank: Rank) {
+  require rank < cycle.length
+  claim any x in 0..cycle.length { cycle.exact_rank(x, 0, 0) == rank }
+
+  // Going along a row is like going through the frames of a cycle that has the row's stride.
+  spec turned = Cycle { ..cycle, frame_stride: cycle.x_stride }
+  every_rank_has_a_frame(turned, 0, rank)
+  prove cycle.exact_rank(frame_with_rank(turned, 0, rank), 0, 0) == rank
+}
+
 spec fn rank_after(cycle: Cycle, start: Int, frames: Int) -> Int {
   (start + frames * cycle.frame_stride) % cycle.length
 }

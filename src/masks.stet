@@ -5,30 +5,65 @@
 // a frame is made by comparing each of the canvas's tiles with one of those masks.
 
 import ./canvas { Canvas }
-import ./cycle { Cycle, Gray, max_length }
+import ./cycle { Cycle, Gray, add_ranks, every_rank_has_a_column, max_length, ranks_add }
 import ./frame { Frame }
 import ./tile { Tile, tile_height, tile_width }
 
 // There's room for the longest cycle, so that changing to another never allocates.
 internal type Masks { internal readonly cycle: Cycle, by_rank: List<Tile> }
   where by_rank.size == max_length
+  claim every rank in 0..@cycle.length { is_mask(@by_rank[rank], @cycle, rank) }
+
+// Whether each of a tile's pixels is the threshold for its own rank, when the first has this one.
+spec fn is_mask(tile: Tile, cycle: Cycle, first: Int) -> Bool {
+  opaque
+
+  require 0 <= first < cycle.length
+
+  every line in 0..tile_height {
+    every column in 0..tile_width {
+      tile.pixel(column, line)
+        == cycle.threshold(add_ranks(first, cycle.exact_rank(column, line, 0), cycle.length))
+    }
+  }
+}
 
 internal fn Masks.new(cycle: Cycle) -> Masks {
   claim result.cycle == cycle
 
-  var masks = Masks { cycle, by_rank: List.filled(max_length, Tile()) }
-  masks.set_cycle(cycle)
-  masks
+  var by_rank = List.filled(max_length, Tile())
+  write_masks(edit by_rank, cycle)
+  Masks { cycle, by_rank }
 }
 
-internal simd fn Masks.set_cycle(edit self, cycle: Cycle) {
+internal fn Masks.set_cycle(edit self, cycle: Cycle) {
   claim @cycle == cycle
 
   @cycle = cycle
+  write_masks(edit @by_rank, cycle)
+}
+
+simd fn write_masks(edit by_rank: [Tile], cycle: Cycle) {
+  require by_rank.size == max_length
+
+  claim every rank in 0..cycle.length { is_mask(by_rank[rank], cycle, rank) } by {
+    every_rank_has_a_column(cycle, rank)
+  }
 
   // A window slides along the top of the first frame. Its left edge meets every rank once.
   var window = Tile()
   for right in 0..cycle.length + tile_width - 1 {
+    invariant every line in 0..tile_height {
+      every column in max(tile_width - right, 0)..tile_width {
+        window.pixel(column, line)
+          == cycle.threshold(cycle.exact_rank(right - tile_width + column, line, 0))
+      }
+    }
+
+    invariant every x in 0..right - (tile_width - 1) {
+      is_mask(by_rank[cycle.exact_rank(x, 0, 0)], cycle, cycle.exact_rank(x, 0, 0))
+    }
+
     var thresholds = [Gray(0); tile_height]
     for line in 0..tile_height {
       thresholds[line] = cycle.threshold(cycle.rank(right, line, 0))
@@ -36,7 +71,22 @@ internal simd fn Masks.set_cycle(edit self, cycle: Cycle) {
 
     window.shift_in(thresholds)
     left = right - (tile_width - 1)
-    if left >= 0 { @by_rank[cycle.rank(left, 0, 0)] = window }
+    if left < 0 { continue }
+
+    prove every line in 0..tile_height {
+      every column in 0..tile_width {
+        cycle.exact_rank(left + column, line, 0) == add_ranks(
+          cycle.exact_rank(left, 0, 0),
+          cycle.exact_rank(column, line, 0),
+          cycle.length,
+        )
+      }
+    } by {
+      ranks_add(cycle, left, 0, 0, column, line)
+    }
+
+    prove is_mask(window, cycle, cycle.exact_rank(left, 0, 0))
+    by_rank[cycle.rank(left, 0, 0)] = window
   }
 }
 
@@ -59,9 +109,4 @@ internal simd fn Masks.render(self, canvas: Canvas, number: Size, edit frame: Fr
 
     first_rank = add_ranks(first_rank, step_down, length)
   }
-}
-
-// Adds modulo the length, without the cost of dividing.
-inline fn add_ranks(a: Int, b: Int, length: Int) -> Int {
-  if a + b < length { a + b } else { a + b - length }
 }
