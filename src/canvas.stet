@@ -3,26 +3,86 @@
 
 import ./cycle { Gray }
 import ./font { Glyph, char_width, glyph_for, glyph_height, line_height }
+import ./grid { cell_index }
 import ./line { Point, trace_line }
-import ./tile { Tile, column_bit, no_bits, tile_height, tile_width }
+import ./tile { Bits, Tile, add_pixel, has_column, no_bits, tile_height, tile_width }
 
-// The tiles are in reading order. Their pixels beyond the right and bottom edges stay black.
+// The tiles are in reading order.
 pub type Canvas {
   pub readonly width: Size,
   pub readonly height: Size,
   internal readonly tiles: List<Tile>,
 }
+  claim @tiles.size == cell_index(0, @height.ceil_div(tile_height), @width.ceil_div(tile_width))
+
+  // The pixels beyond the right and bottom edges stay black, so a frame's spare bits are never on.
+  claim every down in 0..@height.ceil_div(tile_height) {
+    every across in 0..@width.ceil_div(tile_width) {
+      is_black_beyond(
+        @tiles[cell_index(across, down, @width.ceil_div(tile_width))],
+        @width - across * tile_width,
+        @height - down * tile_height,
+      )
+    }
+  }
+
+  claim every pub method { @width == old @width and @height == old @height }
+
+spec fn is_black_beyond(tile: Tile, columns: Int, lines: Int) -> Bool {
+  opaque
+  every line in 0..tile_height {
+    every column in 0..tile_width {
+      (column < columns and line < lines) or tile.pixel(column, line) == 0
+    }
+  }
+}
+
+internal spec fn Canvas.tile(self, across: Int, down: Int) -> Tile {
+  require 0 <= across < @tiles_across(), 0 <= down < @tiles_down()
+
+  @tiles[cell_index(across, down, @tiles_across())]
+}
+
+// The gray of a pixel that's on the canvas.
+pub spec fn Canvas.pixel(self, x: Int, y: Int) -> Gray {
+  opaque
+
+  require 0 <= x < @width, 0 <= y < @height
+
+  u8(@tile(x / tile_width, y / tile_height).pixel(x % tile_width, y % tile_height))
+}
+
+// Whether a shape's pixels have this gray, and all the others are as they were before.
+pub spec fn Canvas.is_painted(
+  self,
+  before: Canvas,
+  gray: Gray,
+  is_in_shape: fn(Size, Size) -> Bool,
+) -> Bool {
+  @width == before.width and @height == before.height and every y in 0..@height {
+    every x in 0..@width {
+      @pixel(x, y) == if is_in_shape(x, y) { gray } else { before.pixel(x, y) }
+    }
+  }
+}
 
 // Returns a black canvas.
 pub fn Canvas.new(width: Size, height: Size) -> Canvas {
+  claim result.width == width and result.height == height
+  claim every y in 0..height {
+    every x in 0..width { result.pixel(x, y) == 0 }
+  }
+
   count = width.ceil_div(tile_width) * height.ceil_div(tile_height)
   Canvas { width, height, tiles: List.filled(count, Tile()) }
 }
 
 // Returns none for a pixel that's outside the canvas.
 pub fn Canvas.gray_at(self, x: Int, y: Int) -> Gray? {
+  claim if 0 <= x < @width and 0 <= y < @height { result == @pixel(x, y) } else { result is none }
+
   if not (0 <= x < @width and 0 <= y < @height) { return none }
-  @tiles[@tile_index(x, y)].gray_at(x % tile_width, y % tile_height)
+  @tiles[@tile_index(x / tile_width, y / tile_height)].gray_at(x % tile_width, y % tile_height)
 }
 
 internal fn Canvas.copy_from(edit self, other: Canvas) {
@@ -35,6 +95,9 @@ internal fn Canvas.copy_from(edit self, other: Canvas) {
 
 pub fn Canvas.clear(edit self, gray: Gray) {
   claim never allocates
+  claim every y in 0..@height {
+    every x in 0..@width { @pixel(x, y) == gray }
+  }
 
   @fill(0, 0, @width, @height, gray)
 }
@@ -42,22 +105,43 @@ pub fn Canvas.clear(edit self, gray: Gray) {
 // Fills a rectangle whose top left pixel is at x, y. It's empty unless both its sizes are positive.
 pub simd fn Canvas.fill(edit self, x: Int, y: Int, width: Int, height: Int, gray: Gray) {
   claim never allocates
+  claim @is_painted(
+    old self,
+    gray,
+    (column, row) => x <= column < x + width and y <= row < y + height,
+  )
 
   (left, right) = visible_span(x, width, @width)
   (top, bottom) = visible_span(y, height, @height)
   if left >= right or top >= bottom { return }
 
-  for tile_y in top.round_down(tile_height)..bottom by tile_height {
+  for down in top / tile_height..bottom.ceil_div(tile_height) {
+    invariant @is_painted(
+      old self,
+      gray,
+      (column, row) => left <= column < right and top <= row < bottom and row / tile_height < down,
+    )
+
+    tile_y = down * tile_height
     var lines = no_bits
     for line in 0..tile_height {
       lines[line] = if top <= tile_y + line < bottom { u64.max_value() } else { 0 }
     }
 
-    for tile_x in left.round_down(tile_width)..right by tile_width {
+    for across in left / tile_width..right.ceil_div(tile_width) {
+      invariant @is_painted(
+        old self,
+        gray,
+        (column, row) => left <= column < right
+          and top <= row < bottom
+          and is_before(column, row, across, down),
+      )
+
+      tile_x = across * tile_width
       columns = columns_from(left - tile_x) & ~columns_from(right - tile_x)
       var cover = no_bits
       for line in 0..tile_height { cover[line] = lines[line] & columns }
-      @tiles[@tile_index(tile_x, tile_y)].paint(cover, gray)
+      @paint(across, down, cover, gray)
     }
   }
 }
@@ -67,28 +151,33 @@ pub simd fn Canvas.line(edit self, from_x: Int, from_y: Int, to_x: Int, to_y: In
   claim never allocates
 
   // The line's pixels are collected until it leaves a tile, and then painted together.
-  var current = 0, cover = no_bits, has_cover = false
+  var across: Size = 0, down: Size = 0, cover = no_bits, has_cover = false
   trace_line(
     Point { x: from_x, y: from_y },
     Point { x: to_x, y: to_y },
     @width,
     @height,
     (x, y) => {
-      index = @tile_index(x, y)
-      if has_cover and index != current {
-        @tiles[current].paint(cover, gray)
+      invariant if has_cover {
+        across < @tiles_across() and down < @tiles_down()
+      } else {
+        cover == no_bits
+      }
+
+      invariant is_within(cover, @width - across * tile_width, @height - down * tile_height)
+
+      if has_cover and (x / tile_width != across or y / tile_height != down) {
+        @paint(across, down, cover, gray)
         cover = no_bits
       }
 
-      current = index
+      (across, down) = (x / tile_width, y / tile_height)
       has_cover = true
-      for line in 0..tile_height {
-        cover[line] |= if line == y % tile_height { column_bit(x % tile_width) } else { 0 }
-      }
+      add_pixel(edit cover, x % tile_width, y % tile_height)
     },
   )
 
-  if has_cover { @tiles[current].paint(cover, gray) }
+  if has_cover { @paint(across, down, cover, gray) }
 }
 
 // Draws text with the top left of its first character at x, y, and leaves the background as it is.
@@ -133,7 +222,37 @@ inline fn Canvas.stamp(edit self, x: Int, y: Int, glyph: Glyph, gray: Gray) {
         cover[line] = ((lines[line] >> rightward) <<% leftward) & columns
       }
 
-      @tiles[@tile_index(tile_x, tile_y)].paint(cover, gray)
+      @paint(tile_x / tile_width, tile_y / tile_height, cover, gray)
+    }
+  }
+}
+
+// Sets the covered pixels of one tile, which all have to be on the canvas.
+inline fn Canvas.paint(edit self, across: Size, down: Size, cover: Bits, gray: Gray) {
+  proved require across < @tiles_across(), down < @tiles_down()
+  proved require is_within(cover, @width - across * tile_width, @height - down * tile_height)
+
+  claim @is_painted(old self, gray, (x, y) => covers(cover, across, down, x, y))
+
+  @tiles[@tile_index(across, down)].paint(cover, gray)
+}
+
+// Whether these bits of a tile include a pixel of the canvas.
+spec fn covers(cover: Bits, across: Int, down: Int, x: Size, y: Size) -> Bool {
+  x / tile_width == across
+    and y / tile_height == down
+    and has_column(cover[y % tile_height], x % tile_width)
+}
+
+// Whether a pixel's tile comes before this one, in reading order.
+internal spec fn is_before(x: Int, y: Int, across: Int, down: Int) -> Bool {
+  y / tile_height < down or (y / tile_height == down and x / tile_width < across)
+}
+
+spec fn is_within(cover: Bits, columns: Int, lines: Int) -> Bool {
+  every line in 0..tile_height {
+    every column in 0..tile_width {
+      if has_column(cover[line], column) { column < columns and line < lines }
     }
   }
 }
@@ -145,11 +264,16 @@ inline fn visible_span(start: Int, size: Int, limit: Size) -> (Size, Size) {
 
 // Returns a word with the bits of this column and all that are to its right.
 inline fn columns_from(column: Int) -> u64 {
+  claim every other in 0..tile_width { has_column(result, other) == (other >= column) }
+
   if column >= tile_width { 0 } else { u64.max_value() >> max(column, 0) }
 }
 
 internal inline fn Canvas.tiles_across(self) -> Size { @width.ceil_div(tile_width) }
+internal inline fn Canvas.tiles_down(self) -> Size { @height.ceil_div(tile_height) }
 
-inline fn Canvas.tile_index(self, x: Size, y: Size) -> Int {
-  y / tile_height * @tiles_across() + x / tile_width
+inline fn Canvas.tile_index(self, across: Size, down: Size) -> Int {
+  claim result == cell_index(across, down, @tiles_across())
+
+  down * @tiles_across() + across
 }

@@ -13,7 +13,10 @@ fn Canvas.has_black_margins(self) -> Bool {
   every y in 0..@height.round_up(tile_height) {
     every x in 0..@width.round_up(tile_width) {
       (x < @width and y < @height)
-        or @tiles[@tile_index(x, y)].gray_at(x % tile_width, y % tile_height) == 0
+        or @tiles[@tile_index(x / tile_width, y / tile_height)].gray_at(
+          x % tile_width,
+          y % tile_height,
+        ) == 0
     }
   }
 }

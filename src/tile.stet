@@ -30,6 +30,18 @@ internal fn Tile.new() -> Tile {
 
 internal inline fn column_bit(column: Column) -> u64 { u64(1) << (tile_width - 1 - column) }
 
+internal inline fn add_pixel(edit bits: Bits, column: Column, line: Line) {
+  claim every y in 0..tile_height {
+    every x in 0..tile_width {
+      has_column(bits[y], x) == (has_column((old bits)[y], x) or (x == column and y == line))
+    }
+  }
+
+  for y in 0..tile_height {
+    bits[y] |= if y == line { column_bit(column) } else { 0 }
+  }
+}
+
 // Whether a line's word has this column's bit. It has none outside the tile.
 internal spec fn has_column(word: u64, column: Int) -> Bool {
   opaque
