@@ -8,11 +8,7 @@ import ./line { Point, trace_line }
 import ./tile { Bits, Tile, add_pixel, has_column, no_bits, tile_height, tile_width }
 
 // The tiles are in reading order.
-pub type Canvas {
-  pub readonly width: Size,
-  pub readonly height: Size,
-  internal readonly tiles: List<Tile>,
-}
+pub type Canvas { pub readonly width: Size, pub readonly height: Size, tiles: List<Tile> }
   claim @tiles.size == cell_index(0, @height.ceil_div(tile_height), @width.ceil_div(tile_width))
 
   // The pixels beyond the right and bottom edges stay black, so a frame's spare bits are never on.
@@ -83,6 +79,15 @@ pub fn Canvas.gray_at(self, x: Int, y: Int) -> Gray? {
 
   if not (0 <= x < @width and 0 <= y < @height) { return none }
   @tiles[@tile_index(x / tile_width, y / tile_height)].gray_at(x % tile_width, y % tile_height)
+}
+
+internal inline fn Canvas.tile_row(self, down: Size) -> [Tile] {
+  proved require down < @tiles_down()
+
+  claim result.size == @tiles_across()
+  claim every across, tile in result { identical(tile, @tile(across, down)) }
+
+  @tiles.chunk(down, @tiles_across())
 }
 
 internal fn Canvas.copy_from(edit self, other: Canvas) {

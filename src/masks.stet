@@ -4,10 +4,12 @@
 // settles those of all the others, so a cycle needs just one tile of thresholds for each rank, and
 // a frame is made by comparing each of the canvas's tiles with one of those masks.
 
-import ./canvas { Canvas }
+import ./canvas { Canvas, is_before }
 import ./cycle { Cycle, Gray, add_ranks, every_rank_has_a_column, max_length, ranks_add }
 import ./frame { Frame }
-import ./tile { Tile, tile_height, tile_width }
+import ./tile { Tile, has_column, tile_height, tile_width }
+
+part masks_laws
 
 // There's room for the longest cycle, so that changing to another never allocates.
 internal type Masks { internal readonly cycle: Cycle, by_rank: List<Tile> }
@@ -94,19 +96,40 @@ simd fn write_masks(edit by_rank: [Tile], cycle: Cycle) {
 internal simd fn Masks.render(self, canvas: Canvas, number: Size, edit frame: Frame) {
   require frame.width == canvas.width, frame.height == canvas.height
 
+  claim every y in 0..canvas.height {
+    every x in 0..canvas.width.round_up(8) {
+      frame.pixel(x, y) == is_lit(canvas, @cycle, number, x, y)
+    }
+  }
+
   length = @cycle.length
   step_right = @cycle.rank(tile_width, 0, 0)
   step_down = @cycle.rank(0, tile_height, 0)
   var first_rank: Int = @cycle.rank(0, 0, number)
-  for tile_row in 0..canvas.height.ceil_div(tile_height) {
-    tiles = canvas.tiles.chunk(tile_row, canvas.tiles_across())
-    var rank = first_rank
-    frame.store_tiles(tile_row, across => {
-      bits = tiles[across].brighter_than(@by_rank[rank])
-      rank = add_ranks(rank, step_right, length)
-      bits
-    })
+  for down in 0..canvas.tiles_down() {
+    invariant first_rank == @cycle.exact_rank(0, down * tile_height, number)
+    invariant is_rendered_before(frame, canvas, @cycle, number, 0, down)
 
+    tiles = canvas.tile_row(down)
+    var rank = first_rank
+    for across, tile in tiles {
+      invariant rank == @cycle.exact_rank(across * tile_width, down * tile_height, number)
+      invariant is_rendered_before(frame, canvas, @cycle, number, across, down)
+
+      bits = tile.brighter_than(@by_rank[rank])
+      proof mask_lights_tile(self, canvas, number, across, down)
+      frame.store_tile(across, down, bits)
+      proof ranks_add(@cycle, across * tile_width, down * tile_height, number, tile_width, 0)
+      rank = add_ranks(rank, step_right, length)
+    }
+
+    proof ranks_add(@cycle, 0, down * tile_height, number, 0, tile_height)
     first_rank = add_ranks(first_rank, step_down, length)
   }
+}
+
+// Whether a pixel should be on, in the frame that has this number. Those that pad a row never are.
+pub spec fn is_lit(canvas: Canvas, cycle: Cycle, number: Size, x: Int, y: Int) -> Bool {
+  opaque
+  0 <= x < canvas.width and 0 <= y < canvas.height and cycle.is_on(canvas.pixel(x, y), x, y, number)
 }

@@ -1,0 +1,40 @@
+// Why comparing tiles with masks makes the right frame. None of this is compiled.
+
+part of masks
+
+spec fn is_rendered_before(
+  frame: Frame,
+  canvas: Canvas,
+  cycle: Cycle,
+  number: Size,
+  across: Int,
+  down: Int,
+) -> Bool {
+  every y in 0..frame.height {
+    every x in 0..frame.width.round_up(8) {
+      if is_before(x, y, across, down) { frame.pixel(x, y) == is_lit(canvas, cycle, number, x, y) }
+    }
+  }
+}
+
+proof fn mask_lights_tile(masks: Masks, canvas: Canvas, number: Size, across: Size, down: Size) {
+  require across < canvas.tiles_across(), down < canvas.tiles_down()
+
+  spec rank = masks.cycle.exact_rank(across * tile_width, down * tile_height, number)
+  claim every y in down * tile_height..(down + 1) * tile_height {
+    every x in across * tile_width..(across + 1) * tile_width {
+      is_lit(canvas, masks.cycle, number, x, y)
+        == (canvas.tile(across, down).pixel(x % tile_width, y % tile_height)
+          > masks.by_rank[rank].pixel(x % tile_width, y % tile_height))
+    }
+  } by {
+    ranks_add(
+      masks.cycle,
+      across * tile_width,
+      down * tile_height,
+      number,
+      x % tile_width,
+      y % tile_height,
+    )
+  }
+}
