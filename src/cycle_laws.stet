@@ -18,15 +18,16 @@ pub proof fn is_on_for_exactly_its_frames(cycle: Cycle, gray: Gray, x: Size, y: 
 
 // If a gray blinks at all, there's a frame in which a pixel is on and the one to its right is off,
 // and likewise for the one below it.
-pub proof fn neighbors_are_out_of_step(cycle: Cycle, gray: Gray, x: u32, y: u32) {
+pub proof fn neighbors_are_out_of_step(cycle: Cycle, gray: Gray, x: Size, y: Size) {
   require 0 < cycle.frames_on(gray) < cycle.length
+  require x + 1 <= 1 << 56, y + 1 <= 1 << 56  // The neighbors' coordinates are Sizes too.
 
   claim any frame in 0..cycle.length {
-    cycle.is_on(gray, x, y, frame) and not cycle.is_on(gray, Int(x) + 1, y, frame)
+    cycle.is_on(gray, x, y, frame) and not cycle.is_on(gray, x + 1, y, frame)
   }
 
   claim any frame in 0..cycle.length {
-    cycle.is_on(gray, x, y, frame) and not cycle.is_on(gray, x, Int(y) + 1, frame)
+    cycle.is_on(gray, x, y, frame) and not cycle.is_on(gray, x, y + 1, frame)
   }
 
   // In the frame where a stride takes the rank just past the gray's count, the two differ.
@@ -43,8 +44,8 @@ pub proof fn neighbors_are_out_of_step(cycle: Cycle, gray: Gray, x: u32, y: u32)
   pixels_add_a_stride(cycle, x, y, down)
 
   // These are the frames that the two claims say exist.
-  prove cycle.is_on(gray, x, y, across) and not cycle.is_on(gray, Int(x) + 1, y, across)
-  prove cycle.is_on(gray, x, y, down) and not cycle.is_on(gray, x, Int(y) + 1, down)
+  prove cycle.is_on(gray, x, y, across) and not cycle.is_on(gray, x + 1, y, across)
+  prove cycle.is_on(gray, x, y, down) and not cycle.is_on(gray, x, y + 1, down)
 }
 
 // Moving by some pixels adds the same to the rank, wherever the move starts.
@@ -80,11 +81,10 @@ proof fn frames_add_a_stride(cycle: Cycle, x: Size, y: Size, frame: Size) {
   remainder_adds(offset, frame * cycle.frame_stride, cycle.length)
 }
 
-proof fn pixels_add_a_stride(cycle: Cycle, x: u32, y: u32, frame: Size) {
-  claim cycle.rank(Int(x) + 1, y, frame)
-    == (cycle.rank(x, y, frame) + cycle.x_stride) % cycle.length
-  claim cycle.rank(x, Int(y) + 1, frame)
-    == (cycle.rank(x, y, frame) + cycle.y_stride) % cycle.length
+proof fn pixels_add_a_stride(cycle: Cycle, x: Size, y: Size, frame: Size) {
+  require x + 1 <= 1 << 56, y + 1 <= 1 << 56
+  claim cycle.rank(x + 1, y, frame) == (cycle.rank(x, y, frame) + cycle.x_stride) % cycle.length
+  claim cycle.rank(x, y + 1, frame) == (cycle.rank(x, y, frame) + cycle.y_stride) % cycle.length
 }
 
 proof fn remainder_adds(a: Int, b: Int, length: Length) {

@@ -21,6 +21,14 @@ pub type Display {
   claim @frame.width == @picture.width and @frame.height == @picture.height
   claim every pub method { identical(@panel, old @panel) }
 
+  // Only `advance` changes what's shown.
+  claim every pub method except [advance] {
+    identical(@frame, old @frame)
+      and identical(@picture, old @picture)
+      and @cycle() == (old self).cycle()
+      and @position == old @position
+  }
+
   // Nothing changes in the middle of a cycle.
   claim every pub method {
     if old @position != 0 {
@@ -39,6 +47,9 @@ WrongSize is Shown {
 pub fn Display.new(take panel: Panel, take picture: Canvas, celsius: Int) -> Display {
   claim result.position == 0 and identical(result.upcoming_picture(), old picture)
   claim result.next_cycle == result.panel.cycle_at(celsius) and identical(result.panel, old panel)
+  claim every y in 0..result.frame.height {
+    every x in 0..result.frame.width.round_up(8) { not result.frame.pixel(x, y) }
+  }
 
   cycle = panel.cycle_at(celsius)
   Display {
@@ -90,6 +101,14 @@ pub fn Display.advance(edit self) {
   }
 
   claim @position == (old @position + 1) % @cycle().length
+
+  // Each bit of each row follows the cycle's pattern for its pixel's gray, and spare bits are 0.
+  claim every y in 0..@picture.height {
+    every x in 0..@picture.width.round_up(8) {
+      @frame.pixel(x, y)
+        == (x < @picture.width and @cycle().is_on(@picture.pixel(x, y), x, y, old @position))
+    }
+  }
 
   // A change that's waiting isn't lost.
   claim @next_cycle == old @next_cycle

@@ -129,7 +129,7 @@ internal simd fn Masks.render(self, canvas: Canvas, number: Size, edit frame: Fr
 }
 
 // Whether a pixel should be on, in the frame that has this number. Those that pad a row never are.
-pub spec fn is_lit(canvas: Canvas, cycle: Cycle, number: Size, x: Int, y: Int) -> Bool {
+internal spec fn is_lit(canvas: Canvas, cycle: Cycle, number: Size, x: Int, y: Int) -> Bool {
   opaque
   0 <= x < canvas.width and 0 <= y < canvas.height and cycle.is_on(canvas.pixel(x, y), x, y, number)
 }

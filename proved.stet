@@ -1,0 +1,123 @@
+// The rules about a whole cycle, proved of the bytes that a caller reads from a real display.
+// No program calls these functions.
+
+import ./src/canvas { Canvas }
+import ./src/cycle {
+  Cycle, Gray, black, is_on_for_exactly_its_frames, neighbors_are_out_of_step, white,
+}
+import ./src/display { Display }
+import ./src/frame { Frame }
+
+// What a caller can do between two frames.
+pub type Change = show(Canvas) | set_temperature(Int)
+
+// Returns the frames of a display's next cycle. After frame n, it makes the changes in changes[n].
+pub fn run_cycle(edit display: Display, changes: [List<Change>]) -> List<Frame> {
+  require display.position == 0
+
+  claim result.size == display.cycle().length and display.position == 0
+  claim every frame in result {
+    frame.width == display.picture.width and frame.height == display.picture.height
+  }
+
+  // Each pixel is on for exactly the frames that its gray is assigned.
+  claim every y in 0..display.picture.height {
+    every x in 0..display.picture.width {
+      result.count(frame => is_lit(frame, x, y))
+        == display.cycle().frames_on(display.picture.pixel(x, y))
+    }
+  } by {
+    lit_frames_add_up(result, display.cycle(), display.picture.pixel(x, y), x, y)
+  }
+
+  // Black and white never blink.
+  claim every y in 0..display.picture.height {
+    every x in 0..display.picture.width {
+      every frame in result {
+        display.picture.pixel(x, y) != if is_lit(frame, x, y) { black } else { white }
+      }
+    }
+  }
+
+  // Two pixels of one blinking gray are out of step, side by side or one above the other.
+  claim every y in 0..display.picture.height {
+    every x in 0..display.picture.width - 1 {
+      if blinks(display, x, y) and display.picture.pixel(x + 1, y) == display.picture.pixel(x, y) {
+        any frame in result { is_lit(frame, x, y) and not is_lit(frame, x + 1, y) }
+      }
+    }
+  } by {
+    neighbors_are_out_of_step(display.cycle(), display.picture.pixel(x, y), x, y)
+  }
+
+  claim every y in 0..display.picture.height - 1 {
+    every x in 0..display.picture.width {
+      if blinks(display, x, y) and display.picture.pixel(x, y + 1) == display.picture.pixel(x, y) {
+        any frame in result { is_lit(frame, x, y) and not is_lit(frame, x, y + 1) }
+      }
+    }
+  } by {
+    neighbors_are_out_of_step(display.cycle(), display.picture.pixel(x, y), x, y)
+  }
+
+  var frames = List<Frame>()
+  loop {
+    invariant frames.size == display.position
+    invariant every number, frame in frames {
+      follows(frame, display.picture, display.cycle(), number)
+    }
+
+    display.advance()
+    frames.push(display.frame)
+    prove follows(display.frame, display.picture, display.cycle(), frames.size - 1)
+    if changes.get(frames.size - 1) is some(due) { apply(edit display, due) }
+    if display.position == 0 { return frames }
+  }
+}
+
+// Whether a pixel's bit is set, in the row that's sent to the panel.
+spec fn is_lit(frame: Frame, x: Int, y: Int) -> Bool {
+  opaque
+  0 <= x < frame.width and 0 <= y < frame.height and has_bit(frame.row(y)[x / 8], 7 - x % 8)
+}
+
+spec fn blinks(display: Display, x: Size, y: Size) -> Bool {
+  require x < display.picture.width, y < display.picture.height
+
+  0 < display.cycle().frames_on(display.picture.pixel(x, y)) < display.cycle().length
+}
+
+spec fn follows(frame: Frame, picture: Canvas, cycle: Cycle, number: Size) -> Bool {
+  frame.width == picture.width and frame.height == picture.height and every y in 0..picture.height {
+    every x in 0..picture.width {
+      is_lit(frame, x, y) == cycle.is_on(picture.pixel(x, y), x, y, number)
+    }
+  }
+}
+
+proof fn lit_frames_add_up(frames: [Frame], cycle: Cycle, gray: Gray, x: Size, y: Size) {
+  require frames.size == cycle.length
+  require every number, frame in frames { is_lit(frame, x, y) == cycle.is_on(gray, x, y, number) }
+  claim frames.count(frame => is_lit(frame, x, y)) == cycle.frames_on(gray)
+
+  prove every n in 0..frames.size + 1 {
+    frames[..n].count(frame => is_lit(frame, x, y))
+      == range_list(0, n).count(number => cycle.is_on(gray, x, y, number))
+  }
+
+  prove frames[..frames.size] == frames
+
+  is_on_for_exactly_its_frames(cycle, gray, x, y)
+}
+
+fn apply(edit display: Display, changes: [Change]) {
+  claim display.position == old display.position and display.cycle() == (old display).cycle()
+  claim identical(display.picture, old display.picture)
+
+  for change in changes {
+    match change {
+      :show(canvas) => display.show(canvas) catch _ {}  // The rules also hold after a refusal.
+      :set_temperature(celsius) => display.set_temperature(celsius)
+    }
+  }
+}
