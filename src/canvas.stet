@@ -4,8 +4,10 @@
 import ./cycle { Gray }
 import ./font { Glyph, char_width, glyph_for, glyph_height, line_height }
 import ./grid { cell_index }
-import ./line { Point, trace_line }
+import ./line { Point, Walk, is_on_line, is_on_shallow, walk_is_on_line }
 import ./tile { Bits, Tile, add_pixel, has_column, no_bits, tile_height, tile_width }
+
+part canvas_line
 
 // The tiles are in reading order.
 pub type Canvas { pub readonly width: Size, pub readonly height: Size, tiles: List<Tile> }
@@ -149,40 +151,6 @@ pub simd fn Canvas.fill(edit self, x: Int, y: Int, width: Int, height: Int, gray
       @paint(across, down, cover, gray)
     }
   }
-}
-
-// Draws a line that's one pixel thick, and includes both of its ends.
-pub simd fn Canvas.line(edit self, from_x: Int, from_y: Int, to_x: Int, to_y: Int, gray: Gray) {
-  claim never allocates
-
-  // The line's pixels are collected until it leaves a tile, and then painted together.
-  var across: Size = 0, down: Size = 0, cover = no_bits, has_cover = false
-  trace_line(
-    Point { x: from_x, y: from_y },
-    Point { x: to_x, y: to_y },
-    @width,
-    @height,
-    (x, y) => {
-      invariant if has_cover {
-        across < @tiles_across() and down < @tiles_down()
-      } else {
-        cover == no_bits
-      }
-
-      invariant is_within(cover, @width - across * tile_width, @height - down * tile_height)
-
-      if has_cover and (x / tile_width != across or y / tile_height != down) {
-        @paint(across, down, cover, gray)
-        cover = no_bits
-      }
-
-      (across, down) = (x / tile_width, y / tile_height)
-      has_cover = true
-      add_pixel(edit cover, x % tile_width, y % tile_height)
-    },
-  )
-
-  if has_cover { @paint(across, down, cover, gray) }
 }
 
 // Draws text with the top left of its first character at x, y, and leaves the background as it is.
