@@ -2,12 +2,14 @@
 // any Int, and whatever falls outside the picture is left out.
 
 import ./cycle { Gray }
-import ./font { Glyph, char_width, glyph_for, glyph_height, line_height }
+import ./font {
+  Glyph, char_width, glyph_for, glyph_height, is_in_glyph, is_in_text, last_line_size, line_height,
+}
 import ./grid { cell_index }
 import ./line { Point, Walk, is_on_line, is_on_shallow, walk_is_on_line }
-import ./tile { Bits, Tile, add_pixel, has_column, no_bits, tile_height, tile_width }
+import ./tile { Bits, Column, Tile, add_pixel, has_column, no_bits, tile_height, tile_width }
 
-part canvas_line
+part canvas_line, canvas_text
 
 // The tiles are in reading order.
 pub type Canvas { pub readonly width: Size, pub readonly height: Size, tiles: List<Tile> }
@@ -149,53 +151,6 @@ pub simd fn Canvas.fill(edit self, x: Int, y: Int, width: Int, height: Int, gray
       var cover = no_bits
       for line in 0..tile_height { cover[line] = lines[line] & columns }
       @paint(across, down, cover, gray)
-    }
-  }
-}
-
-// Draws text with the top left of its first character at x, y, and leaves the background as it is.
-// A newline goes back to x, one line down.
-pub simd fn Canvas.text(edit self, x: Int, y: Int, text: Str, gray: Gray) {
-  claim never allocates
-
-  var left = i128(x), top = i128(y)
-  for char in text.chars {
-    if char == '\n' {
-      left = x
-      top += line_height
-      continue
-    }
-
-    if -char_width < left < @width and -glyph_height < top < @height {
-      @stamp(Int(left), Int(top), glyph_for(char), gray)
-    }
-
-    left += char_width
-  }
-}
-
-inline fn Canvas.stamp(edit self, x: Int, y: Int, glyph: Glyph, gray: Gray) {
-  require -char_width < x < @width, -glyph_height < y < @height
-
-  // With blank rows above and below the glyph, any tile's lines can be read from it alike.
-  var rows = [u64(0); glyph_height + 2 * tile_height]
-  for at in 0..glyph_height { rows[tile_height + at] = u64(glyph[at]) << 56 }
-
-  (left, right) = visible_span(x, char_width, @width)
-  (top, bottom) = visible_span(y, glyph_height, @height)
-  for at in bottom - y..glyph_height { rows[tile_height + at] = 0 }
-
-  for tile_x in left.round_down(tile_width)..right by tile_width {
-    columns = ~columns_from(right - tile_x)
-    (rightward, leftward) = (max(x - tile_x, 0), max(tile_x - x, 0))
-    for tile_y in top.round_down(tile_height)..bottom by tile_height {
-      lines = rows[tile_height + tile_y - y..][..tile_height]
-      var cover = no_bits
-      for line in 0..tile_height {
-        cover[line] = ((lines[line] >> rightward) <<% leftward) & columns
-      }
-
-      @paint(tile_x / tile_width, tile_y / tile_height, cover, gray)
     }
   }
 }

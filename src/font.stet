@@ -18,6 +18,27 @@ const latin1: List<Glyph> = read_sheet()
 // A character that the font lacks is an empty box, so that it isn't lost unseen.
 internal fn glyph_for(char: Char) -> Glyph { latin1.get(Int(char)) else empty_box }
 
+// Whether a pixel is inked by these characters, when the first has its top left at 0, 0.
+pub spec fn is_in_text(chars: [Char], x: Int, y: Int) -> Bool {
+  last = chars.last() else return false
+  before = chars[..chars.size - 1]
+  (left, top) = (char_width * last_line_size(before), line_height * before.count_of('\n'))
+  is_in_text(before, x, y) or (last != '\n' and is_in_glyph(glyph_for(last), x - left, y - top))
+}
+
+// The number of characters since the last newline.
+internal spec fn last_line_size(chars: [Char]) -> Int {
+  if chars.last() is none | some('\n') { 0 } else { last_line_size(chars[..chars.size - 1]) + 1 }
+}
+
+internal spec fn is_in_glyph(glyph: Glyph, x: Int, y: Int) -> Bool {
+  opaque
+
+  claim if result { 0 <= x < char_width and 0 <= y < glyph_height }
+
+  0 <= x < char_width and 0 <= y < glyph_height and has_bit(glyph[y], 7 - x)
+}
+
 // The sheet is in bands. Each has a line of characters, their pictures below, and a blank line.
 fn read_sheet() -> List<Glyph> {
   var glyphs = List.filled(256, empty_box)
