@@ -16,6 +16,17 @@ pub type Panel {
 }
   claim @frame_time > 0s and 0.0 <= @flicker_limit <= 100.0
   claim @rows.size > 0 and every row in @rows { row.response > 0s }
+  claim every late in 0..@rows.size {
+    every early in 0..late { @rows[early].celsius <= @rows[late].celsius }
+  }
+  claim rows_agree(@rows)
+
+// Whether no temperature has two different response times.
+spec fn rows_agree(table: [Row]) -> Bool {
+  every a in table {
+    every b in table { a.celsius != b.celsius or a.response == b.response }
+  }
+}
 
 // The last two cases have the temperature of the row that's at fault.
 pub type BadPanel =
@@ -40,6 +51,19 @@ BadPanel is Shown {
 // The frame time is how long each frame stays on the panel, and the flicker limit is the most that
 // `flicker` may be, in percent. The table's rows can be in any order.
 pub fn Panel.new(frame_time: Duration, flicker_limit: F64, table: [Row]) -> Panel fails BadPanel {
+  claim succeeds
+    == (frame_time > 0s
+      and 0.0 <= flicker_limit <= 100.0
+      and table.size > 0
+      and rows_agree(table)
+      and every row in table { row.response > 0s })
+
+  claim if succeeds {
+    result.frame_time == frame_time
+      and identical(result.flicker_limit, flicker_limit)
+      and is_permutation(result.rows, table)
+  }
+
   if frame_time <= 0s { fail :bad_frame_time }
   if not (0.0 <= flicker_limit <= 100.0) { fail :bad_flicker_limit }
   if table.is_empty() { fail :empty_table }
@@ -47,6 +71,12 @@ pub fn Panel.new(frame_time: Duration, flicker_limit: F64, table: [Row]) -> Pane
 
   rows = table.sorted_by(row => row.celsius)
   for at in 1..rows.size {
+    invariant every late in 0..at {
+      every early in 0..late {
+        rows[early].celsius != rows[late].celsius or rows[early].response == rows[late].response
+      }
+    }
+
     if rows[at - 1].celsius == rows[at].celsius and rows[at - 1].response != rows[at].response {
       fail :rows_disagree(rows[at].celsius)
     }
@@ -74,6 +104,10 @@ pub fn Panel.cycle_at(self, celsius: Int) -> Cycle {
 // Returns the percent flicker of the gray that flickers most in a cycle of this length, which is
 // 100 × (brightest - dimmest) / (brightest + dimmest) once the panel has settled.
 pub fn Panel.flicker(self, length: Length, celsius: Int) -> F64 {
+  // It comes from the panel's own frame time and response time.
+  spec settling = F64(9).ln() * F64(@frame_time.micros()) / F64(@response_at(celsius).micros())
+  claim identical(result, percent_flicker(length, settling))
+
   percent_flicker(length, @settling_per_frame(celsius))
 }
 
@@ -94,6 +128,7 @@ internal fn Panel.settling_per_frame(self, celsius: Int) -> F64 {
 // Follows a straight line between the two nearest rows. Beyond the table, it uses the nearest row.
 pub fn Panel.response_at(self, celsius: Int) -> Duration {
   claim result > 0s
+  claim table_gives(@rows, celsius, result)
 
   next = @rows.find_where(row => row.celsius >= celsius) else @rows.size
   if next == 0 { return @rows[0].response }
@@ -101,9 +136,49 @@ pub fn Panel.response_at(self, celsius: Int) -> Duration {
   response_between(@rows[next - 1], @rows[next], celsius)
 }
 
+// Whether a table, in any order, gives this response time for a temperature.
+spec fn table_gives(table: [Row], celsius: Int, response: Duration) -> Bool {
+  every row in table {
+    (response == row.response or not stands_for(row, table, celsius)) and every warmer in table {
+      if row.celsius < celsius < warmer.celsius
+          and not any other in table { row.celsius < other.celsius < warmer.celsius } {
+        is_in_line(row, warmer, celsius, response)
+      }
+    }
+  }
+}
+
+// Whether a row has this temperature, or is the nearest to one that's beyond the table.
+spec fn stands_for(row: Row, table: [Row], celsius: Int) -> Bool {
+  celsius == row.celsius
+    or (celsius < row.celsius and every other in table { row.celsius <= other.celsius })
+    or (celsius > row.celsius and every other in table { row.celsius >= other.celsius })
+}
+
+// Whether a response time is less than a microsecond from the straight line through two rows.
+spec fn is_in_line(colder: Row, warmer: Row, celsius: Int, response: Duration) -> Bool {
+  span = warmer.celsius - colder.celsius
+  weighted = colder.response.micros() * (warmer.celsius - celsius)
+    + warmer.response.micros() * (celsius - colder.celsius)
+  (response.micros() * span - weighted).abs() < span
+}
+
+pub proof fn a_panel_follows_its_callers_table(
+  frame_time: Duration,
+  flicker_limit: F64,
+  table: [Row],
+  celsius: Int,
+) {
+  claim if Panel(frame_time, flicker_limit, table) returns panel {
+    table_gives(table, celsius, panel.response_at(celsius))
+  }
+}
+
 fn response_between(colder: Row, warmer: Row, celsius: Int) -> Duration {
   require colder.celsius < celsius <= warmer.celsius, colder.response > 0s, warmer.response > 0s
   claim min(colder.response, warmer.response) <= result <= max(colder.response, warmer.response)
+  claim is_in_line(colder, warmer, celsius, result)
+  claim if celsius == warmer.celsius { result == warmer.response }
 
   change = i128((warmer.response - colder.response).micros())
   so_far = change * (i128(celsius) - colder.celsius) / (i128(warmer.celsius) - colder.celsius)
