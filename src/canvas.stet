@@ -104,6 +104,8 @@ internal fn Canvas.copy_from(edit self, other: Canvas) {
 
 pub fn Canvas.clear(edit self, gray: Gray) {
   claim never allocates
+  claim never panics
+  claim terminates
   claim every y in 0..@height {
     every x in 0..@width { @pixel(x, y) == gray }
   }
@@ -114,6 +116,8 @@ pub fn Canvas.clear(edit self, gray: Gray) {
 // Fills a rectangle whose top left pixel is at x, y. It's empty unless both its sizes are positive.
 pub simd fn Canvas.fill(edit self, x: Int, y: Int, width: Int, height: Int, gray: Gray) {
   claim never allocates
+  claim never panics
+  claim terminates
   claim @is_painted(
     old self,
     gray,

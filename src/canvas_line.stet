@@ -5,6 +5,8 @@ part of canvas
 // Draws a line that's one pixel thick, and includes both of its ends.
 pub simd fn Canvas.line(edit self, from_x: Int, from_y: Int, to_x: Int, to_y: Int, gray: Gray) {
   claim never allocates
+  claim never panics
+  claim terminates
   claim @is_painted(
     old self,
     gray,

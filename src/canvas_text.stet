@@ -6,6 +6,8 @@ part of canvas
 // A newline goes back to x, one line down.
 pub simd fn Canvas.text(edit self, x: Int, y: Int, text: Str, gray: Gray) {
   claim never allocates
+  claim never panics
+  claim terminates
   claim @is_painted(
     old self,
     gray,

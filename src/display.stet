@@ -70,6 +70,8 @@ pub fn Display.cycle(self) -> Cycle { @masks.cycle }
 // Copies the canvas, to show it from the start of the next cycle. It replaces any that's waiting.
 pub fn Display.show(edit self, canvas: Canvas) fails WrongSize {
   claim never allocates
+  claim never panics
+  claim terminates
   claim fails == (canvas.width != @picture.width or canvas.height != @picture.height)
   claim if succeeds { identical(@upcoming_picture(), canvas) } else { identical(self, old self) }
   claim @position == old @position and @next_cycle == old @next_cycle
@@ -85,6 +87,8 @@ pub fn Display.show(edit self, canvas: Canvas) fails WrongSize {
 // Chooses the cycle for this temperature, which starts once the present one has ended.
 pub fn Display.set_temperature(edit self, celsius: Int) {
   claim never allocates
+  claim never panics
+  claim terminates
   claim @next_cycle == @panel.cycle_at(celsius)
   claim @position == old @position and identical(@upcoming_picture(), (old self).upcoming_picture())
 
@@ -94,6 +98,8 @@ pub fn Display.set_temperature(edit self, celsius: Int) {
 // Makes the next frame. Call it once in each frame time.
 pub fn Display.advance(edit self) {
   claim never allocates
+  claim never panics
+  claim terminates
 
   // A cycle starts with the latest picture and temperature, and goes through its frames in order.
   claim if old @position == 0 {

@@ -38,6 +38,7 @@ internal fn Frame.new(width: Size, height: Size) -> Frame {
 pub fn Frame.row(self, y: Int) -> [u8] {
   require 0 <= y < @height
 
+  claim never panics
   claim result.size == @width.ceil_div(8)
   claim every x in 0..8 * result.size { has_bit(result[x / 8], 7 - x % 8) == @pixel(x, y) } by {
     bytes_are_in_pixel_order(
