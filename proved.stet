@@ -105,8 +105,6 @@ proof fn lit_frames_add_up(frames: [Frame], cycle: Cycle, gray: Gray, x: Size, y
       == range_list(0, n).count(number => cycle.is_on(gray, x, y, number))
   }
 
-  prove frames[..frames.size] == frames
-
   is_on_for_exactly_its_frames(cycle, gray, x, y)
 }
 

@@ -129,12 +129,6 @@ pub simd fn Canvas.fill(edit self, x: Int, y: Int, width: Int, height: Int, gray
   if left >= right or top >= bottom { return }
 
   for down in top / tile_height..bottom.ceil_div(tile_height) {
-    invariant @is_painted(
-      old self,
-      gray,
-      (column, row) => left <= column < right and top <= row < bottom and row / tile_height < down,
-    )
-
     tile_y = down * tile_height
     var lines = no_bits
     for line in 0..tile_height {

@@ -39,12 +39,14 @@ pub proof fn neighbors_are_out_of_step(cycle: Cycle, gray: Gray, x: Size, y: Siz
   every_rank_has_a_frame(cycle, cycle.rank(x, y, 0), max(0, cycle.frames_on(gray) - cycle.x_stride))
   every_rank_has_a_frame(cycle, cycle.rank(x, y, 0), max(0, cycle.frames_on(gray) - cycle.y_stride))
   frames_add_a_stride(cycle, x, y, across)
-  frames_add_a_stride(cycle, x, y, down)
+  frames_add_a_stride(cycle, x, y, down)  // The pixel below goes the same way.
   pixels_add_a_stride(cycle, x, y, across)
   pixels_add_a_stride(cycle, x, y, down)
 
-  // These are the frames that the two claims say exist.
+  // This is the frame that the first claim says exists.
   prove cycle.is_on(gray, x, y, across) and not cycle.is_on(gray, x + 1, y, across)
+
+  // And this is the second's.
   prove cycle.is_on(gray, x, y, down) and not cycle.is_on(gray, x, y + 1, down)
 }
 

@@ -85,14 +85,6 @@ internal proof fn walk_is_on_line(walk: Walk, a: Point, b: Point) {
 
 proof fn one_pixel_in_each_column(a: Point, b: Point, x: Int, y: Int, other: Int) {
   claim if is_on_shallow(a, b, x, y) and is_on_shallow(a, b, x, other) { y == other }
-
-  spec (left, right) = if a.x < b.x { (a, b) } else { (b, a) }
-  multiples_are_apart(y - left.y, other - left.y, right.x - left.x)
-  multiples_are_apart(other - left.y, y - left.y, right.x - left.x)
-}
-
-proof fn multiples_are_apart(low: Int, high: Int, factor: Int) {
-  claim if low < high and factor > 0 { low * factor + factor <= high * factor }
 }
 
 pub proof fn a_line_includes_its_ends(a: Point, b: Point) {

@@ -108,7 +108,6 @@ internal simd fn Masks.render(self, canvas: Canvas, number: Size, edit frame: Fr
   var first_rank: Int = @cycle.rank(0, 0, number)
   for down in 0..canvas.tiles_down() {
     invariant first_rank == @cycle.exact_rank(0, down * tile_height, number)
-    invariant is_rendered_before(frame, canvas, @cycle, number, 0, down)
 
     tiles = canvas.tile_row(down)
     var rank = first_rank

@@ -30,9 +30,7 @@ proof fn low_planes_spell(tile: Tile, column: Column, line: Line, gray: Gray, co
   if count > 0 {
     low_planes_spell(tile, column, line, gray, count - 1)
     prove Int(gray) % (1 << count)
-        == Int(gray) % (1 << (count - 1))
-          + if has_bit(gray, count - 1) { 1 << (count - 1) } else { 0 } by {
-      cases count
-    }
+      == Int(gray) % (1 << (count - 1))
+        + if has_bit(gray, count - 1) { 1 << (count - 1) } else { 0 }
   }
 }
