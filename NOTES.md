@@ -12,10 +12,12 @@
 4. The cycle is the longest one that stays within the flicker limit.
 5. A new picture or temperature takes effect only between cycles, and then all at once.
 6. Drawing changes the pixels of the shape and no others, however far off the screen it reaches.
+7. The spare bits at the end of a frame's row are 0.
 
 ## Other rules
 - If even two frames would flicker too much, the cycle is one frame, and each gray is shown as the nearer of black and white.
 - A gray near enough to black or white is shown as that, so a faint mark can vanish in a short cycle.
+- A flat gray's lit pixels are spread evenly over the screen, with no wide bands, and each pixel's lit frames evenly over the cycle.
 - Diagonal neighbors are out of step too, in cycles of four frames or more.
 - Temperatures are whole degrees Celsius. Between two rows, the response time follows a straight line.
 - The table's rows can be in any order. A table is refused if it's empty, has a time that isn't above zero, or has two different times for one temperature. So is a frame time that isn't above zero, or a flicker limit outside 0 to 100.

@@ -44,19 +44,33 @@ The package uses no clock, file or device, so the timing is yours. NOTES.md says
 `stet run demo/main.stet` draws an ice radar plot, and saves previews of it at four temperatures in previews/. `stet build bench/main.stet -o tmp/bench && tmp/bench` times each job. On one x86-64 core with AVX2, a frame took 1.5 µs at 320 by 240, and 150 µs at 3840 by 2160. A canvas takes a byte for each pixel, and a display keeps two of them, a frame and 64 KB of masks.
 
 ## What's proved
-Of the blinking pattern, as `Cycle.is_on` defines it for one pixel:
+Of the bytes that `Frame.row` gives you after `advance`, at every size:
+- Each pixel's bit is what `Cycle.is_on` says for its gray and that frame of the cycle, and a row's spare bits are 0. Before the first `advance`, every bit is 0.
 - Over a cycle, a pixel is on for exactly its assigned number of frames, and that's the number that comes nearest to its gray.
 - Black is never on, and white is never off.
 - Two pixels of one blinking gray, side by side or one above the other, differ in at least one frame of the cycle.
 
+proved.stet states the last three, for a cycle with any calls of `show` and `set_temperature` between its frames.
+
+Of drawing, at any coordinates:
+- A new canvas is black. `clear`, `fill`, `line` and `text` give every pixel of their shape that's on the canvas their gray, and change no other.
+- A line's shape is the nearest pixel in each column, or in each row if it's steep. It includes both ends, stays between them, and is the same from either one.
+- A text's shape is the glyph that the font has for each character, in that character's cell. What the glyphs look like is only tested.
+
 Of the panel and the display:
-- The chosen cycle is within the flicker limit, as `Panel.flicker` measures it, and no longer one of up to 255 frames is.
-- A display's picture and cycle never change in the middle of a cycle. Each cycle starts with the last picture that it accepted, and the cycle for the last temperature that it was given.
-- Drawing, `show`, `set_temperature` and `advance` never allocate.
+- A panel is accepted exactly when its frame time and response times are above zero, its limit is from 0 to 100, and its table has a row and no two that disagree. It keeps the frame time, the limit and the rows that you gave it.
+- The response time is your table's at a row's temperature, the nearest row's beyond the table, and within a microsecond of the straight line between two rows.
+- The chosen cycle is within the flicker limit, as `Panel.flicker` works it out from that frame time and response time, and no longer one of up to 255 frames is. That its formula measures flicker is only tested.
+- Only `advance` changes what a display shows, and its picture and cycle never change in the middle of a cycle. Each cycle starts with the last picture that it accepted, and the cycle for the last temperature that it was given.
+
+Drawing, `show`, `set_temperature` and `advance` never allocate, never panic and always end.
 
 ## What's only tested
-- That a display's frames, which are made with word-wide masks, follow the pattern above. They're compared with frames that are made a pixel at a time. Every mask of every cycle is tried, and so is the comparison of every pair of grays.
-- Fills, lines and text, against a plain canvas, and at the extremes of Int.
-- Reading the table, the simulator, and the formula in `Panel.flicker`, which is compared with the flicker that's measured on the simulator. Nothing has been tried on a real panel.
+- That a flat gray is spread evenly. For every cycle, gray and frame, the number of lit pixels in an 8 by 8 block is within 6 of its share. Among 16 pixels of a row or a column, or 16 frames of one pixel, it's within 4, except that a column in a cycle of 4 or 6 frames is within 6.
+- That diagonal neighbors are out of step.
+- The font. Every character is drawn and compared with a specimen in src/font.tests, so a glyph that's redrawn has to change there too.
+- The simulator, and the formula in `Panel.flicker`, which is compared with a case worked by hand and with the flicker that's measured on the simulator. Nothing has been tried on a real panel.
+- Which reason is given when a panel is refused, and which size when a picture is.
 
-Indexes and sizes are checked at run time, so asking a frame for a row or a pixel that it doesn't have panics.
+## What's checked at run time
+Asking a frame for a row or a pixel that it doesn't have panics. The simulator's indexes are checked as it runs, and so is the arithmetic on a new canvas's or display's size.
