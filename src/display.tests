@@ -44,6 +44,19 @@ test "a flat gray in a long cycle lights each 8 by 8 block about as much, in eve
   }
 }
 
+test "a dim pixel doesn't use up its frames and then stay dark for half the cycle" {
+  var display = Display(sample_panel(), flat(17), -36), dark_frames = 0, longest = 0
+  expect display.cycle().length == 117 and display.cycle().frames_on(17) == 8
+  for _ in 0..2 * 117 {
+    display.advance()
+    dark_frames = if display.frame.is_on(0, 0) { 0 } else { dark_frames + 1 }
+    longest = max(longest, dark_frames)
+  }
+
+  // Spread perfectly, it would be dark for 14 frames at most.
+  expect longest < 37
+}
+
 test "a new picture and a new temperature wait for the cycle to end" {
   var display = Display(sample_panel(), flat(black), 25)
   display.advance()
