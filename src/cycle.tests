@@ -88,3 +88,26 @@ test "a pixel's lit frames are spread evenly over every cycle" {
     expect worst_imbalance(cycle, List.filled_by(16, at => cycle.rank(0, 0, first + at))) < 4.0
   }
 }
+
+// Goes through some pixels or frames in order, looking for a gray that leaves the first few all
+// dark, or all lit. Returns the most of those few that its share says should have been otherwise.
+fn worst_gap(cycle: Cycle, rank_at: fn(Size) -> Rank) -> F64 {
+  last = cycle.length - 1
+  var count = 0, lowest = last, highest = 0, worst = 0
+  while lowest > 0 or highest < last {
+    rank = rank_at(count)
+    (count, lowest, highest) = (count + 1, min(lowest, rank), max(highest, rank))
+
+    // They're all dark with `lowest` frames on, and all lit with `last - highest` frames off.
+    worst = max(worst, count * max(lowest, last - highest))
+  }
+
+  F64(worst) / F64(cycle.length)
+}
+
+test "no pixel waits long for its next lit frame, or its next dark one" {
+  cycle = Cycle(each(1..max_length + 1))
+  for first in 0..cycle.length {
+    expect worst_gap(cycle, at => cycle.rank(0, 0, first + at)) < 2.5
+  }
+}
