@@ -38,9 +38,9 @@ internal fn Cycle.new(length: Length) -> Cycle {
 }
 
 fn design_cycle(length: Length) -> Cycle {
-  // The golden ratio spreads a pixel's pulses evenly in time, and the plastic number and its square
-  // spread the lit pixels evenly over the screen.
-  frame_stride = stride_near(618, length, unlike: none) else 1
+  frame_stride = most_even_stride(length)
+
+  // The plastic number and its square spread the lit pixels evenly over the screen.
   x_stride = stride_near(755, length, unlike: none) else 1
 
   // Equal strides across and down would put diagonal neighbors in step, which shows as stripes.
@@ -115,6 +115,37 @@ fn stride_near(thousandths: u16, length: Length, unlike: Length?) -> Length? {
   }
 
   best
+}
+
+// A stride and its opposite are as even as each other, so only half of them are tried.
+fn most_even_stride(length: Length) -> Length {
+  claim visits_every_rank(result, length)
+
+  var best: Length = 1
+  for stride in 2..length / 2 + 1 {
+    invariant visits_every_rank(best, length)
+
+    if evenness(stride, length) > evenness(best, length) and visits_every_rank(stride, length) {
+      best = stride
+    }
+  }
+
+  best
+}
+
+// The frames in which a pixel is on are a sum of waves. Wave number n is about 1 / n as strong as
+// the first, and has n strides for its frequency. A wave that's both strong and slow bunches the
+// frames up, so this scores a stride by its worst one.
+fn evenness(stride: Length, length: Length) -> Int {
+  var worst = Int(length)
+  for wave in 1..length / 2 + 1 { worst = min(worst, wave * frequency(wave, stride, length)) }
+  worst
+}
+
+// Returns how many times a wave repeats in `length` strides.
+fn frequency(wave: Length, stride: Length, length: Length) -> Int {
+  ahead = wave * stride % length
+  min(ahead, length - ahead)
 }
 
 // Whether it takes a whole cycle of these strides to get back to the first rank.
