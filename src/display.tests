@@ -1,6 +1,6 @@
 import ./cycle { black, white }
 import ./plain { PlainCanvas, rows_of }
-import ./samples { noise, sample_panel }
+import ./samples { noise, sample_panel, table }
 
 fn flat(gray: u8) -> Canvas {
   var canvas = Canvas(3, 1)
@@ -41,6 +41,19 @@ test "a flat gray in a long cycle lights each 8 by 8 block about as much, in eve
         expect (F64(lit) - 64.0 * F64(gray) / 255.0).abs() < 6.0
       }
     }
+  }
+}
+
+test "a dim fill has no wide dark bands" {
+  var canvas = Canvas(18, 18)
+  canvas.clear(5)
+  var display = Display(Panel(6ms, 15.0, table), canvas, -36)
+
+  // So this square's share is 6 lit pixels in each frame.
+  expect display.cycle().length == 156 and display.cycle().frames_on(5) == 3
+  for _ in 0..156 {
+    display.advance()
+    expect any y in 0..18 { display.frame.row(y) != [0, 0, 0] }
   }
 }
 
