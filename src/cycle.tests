@@ -111,3 +111,17 @@ test "no pixel waits long for its next lit frame, or its next dark one" {
     expect worst_gap(cycle, at => cycle.rank(0, 0, first + at)) < 2.5
   }
 }
+
+test "no flat gray has a wide band or a hole, in any frame of any cycle" {
+  // Taking the pixels nearest to the middle first makes a round patch, which fits a band at any
+  // angle.
+  pixels = List
+    .filled_by(61 * 61, at => (at % 61, at / 61))
+    .sorted_by(((x, y)) => (x - 30).pow(2) + (y - 30).pow(2))
+  for length in 1..=max_length {
+    cycle = Cycle(length)
+    for frame in 0..length {
+      expect worst_gap(cycle, at => cycle.rank(pixels[at].0, pixels[at].1, frame)) < 5.0
+    }
+  }
+}

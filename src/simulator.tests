@@ -1,4 +1,4 @@
-import ./cycle { black, white }
+import ./cycle { black, max_length, white }
 import ./panel { Row }
 import ./samples { noise, sample_panel, table }
 
@@ -84,6 +84,27 @@ test "no gray is seen to flicker past the limit, and with one more frame some gr
   looser = Panel(8ms, panel.flicker(length + 1, celsius), table)
   expect looser.cycle_at(celsius).length == length + 1
   expect measured_flicker(looser, celsius) > limit
+}
+
+test "neighbors hide each other's flicker, in every cycle" {
+  length = each(2..max_length + 1)
+  panel = Panel(8ms, sample_panel().flicker(length, -40), table)
+
+  // This gray is on for one frame, so it flickers most.
+  var patch = Canvas(8, 8)
+  patch.clear(u8(255 / length))
+  var display = Display(panel, patch, -40), simulator = Simulator.settled(panel, patch, -40)
+  expect display.cycle().length == length and display.cycle().frames_on(u8(255 / length)) == 1
+
+  var dimmest = F64.infinity(), brightest = 0.0
+  for _ in 0..length {
+    simulator.run(edit display, 1)
+    var total = 0.0
+    for at in 0..64 { total += simulator.at(at % 8, at / 8) }
+    (dimmest, brightest) = (min(dimmest, total), max(brightest, total))
+  }
+
+  expect 100.0 * (brightest - dimmest) / (brightest + dimmest) < panel.flicker_limit / 8.0
 }
 
 test "a picture file has exact black and white, however fast or slow the crystals are" {
