@@ -38,15 +38,22 @@ internal fn Cycle.new(length: Length) -> Cycle {
 }
 
 fn design_cycle(length: Length) -> Cycle {
-  frame_stride = most_even_stride(length)
-
-  // The plastic number and its square spread the lit pixels evenly over the screen.
-  x_stride = stride_near(755, length, unlike: none) else 1
+  strides = even_strides(length)
+  frame_stride = strides.max_by(stride => evenness(stride, length)) else 1
 
   // Equal strides across and down would put diagonal neighbors in step, which shows as stripes.
   // Cycles of 4 and 6 have no second stride that visits every rank, so they move by half a cycle.
-  y_stride = stride_near(570, length, unlike: x_stride) else length.ceil_div(2)
-  Cycle { length, frame_stride, x_stride, y_stride }
+  var best = Cycle { length, frame_stride, x_stride: 1, y_stride: length.ceil_div(2) }
+  var best_smoothness = 0
+  for at, x_stride in strides {
+    for y_stride in strides[at + 1..] {
+      cycle = Cycle { length, frame_stride, x_stride, y_stride }
+      smoothness = cycle.smoothness()
+      if smoothness > best_smoothness { (best, best_smoothness) = (cycle, smoothness) }
+    }
+  }
+
+  best
 }
 
 // Returns how many frames of the cycle a pixel of this gray is on for.
@@ -99,46 +106,44 @@ internal fn Cycle.threshold(self, rank: Rank) -> Gray {
   u8((255 * rank + 127) / @length)
 }
 
-// Looks for a stride that visits every rank, as near as possible to a share of the length, and that
-// isn't `unlike` either forward or backward.
-fn stride_near(thousandths: u16, length: Length, unlike: Length?) -> Length? {
-  claim if result is some(stride) { stride < length and visits_every_rank(stride, length) }
+// Returns the strides that are fit for a run of frames, a row or a column. One that's more than
+// half the length only mirrors a smaller one.
+fn even_strides(length: Length) -> List<Length> {
+  claim every stride in result { stride < length and visits_every_rank(stride, length) }
 
-  var best: Length? = none, best_distance = Int.max_value()
-  for stride in 1..length {
-    if unlike is some(other) and (stride == other or stride == length - other) { continue }
-    distance = (1000 * stride - thousandths * length).abs()
-    if distance < best_distance and visits_every_rank(stride, length) {
-      best = stride
-      best_distance = distance
+  var strides = List<Length>()
+  for stride in 1..length / 2 + 1 {
+    invariant every kept in strides { kept < length and visits_every_rank(kept, length) }
+
+    // A stricter limit than a twelfth would leave a cycle of 12 with just one stride.
+    if 12 * evenness(stride, length) >= length and visits_every_rank(stride, length) {
+      strides.push(stride)
     }
   }
 
-  best
+  strides
 }
 
-// A stride and its opposite are as even as each other, so only half of them are tried.
-fn most_even_stride(length: Length) -> Length {
-  claim visits_every_rank(result, length)
-
-  var best: Length = 1
-  for stride in 2..length / 2 + 1 {
-    invariant visits_every_rank(best, length)
-
-    if evenness(stride, length) > evenness(best, length) and visits_every_rank(stride, length) {
-      best = stride
-    }
-  }
-
-  best
-}
-
-// The frames in which a pixel is on are a sum of waves. Wave number n is about 1 / n as strong as
-// the first, and has n strides for its frequency. A wave that's both strong and slow bunches the
-// frames up, so this scores a stride by its worst one.
+// A gray's pattern is a sum of waves. Wave number n is about 1 / n as strong as the first, and has
+// n strides for its frequency. A wave that's both strong and slow bunches up the lit frames or
+// pixels, so this scores a stride by its worst one.
 fn evenness(stride: Length, length: Length) -> Int {
   var worst = Int(length)
   for wave in 1..length / 2 + 1 { worst = min(worst, wave * frequency(wave, stride, length)) }
+  worst
+}
+
+// Scores a whole pattern in the same way. A wave shows as bands if it's strong, wide on the screen,
+// and too slow for the crystals to smooth it away.
+fn Cycle.smoothness(self) -> Int {
+  var worst = Int.max_value()
+  for wave in 1..@length / 2 + 1 {
+    across = frequency(wave, @x_stride, @length)
+    down = frequency(wave, @y_stride, @length)
+    in_time = frequency(wave, @frame_stride, @length)
+    worst = min(worst, wave * in_time * (across * across + down * down))
+  }
+
   worst
 }
 
