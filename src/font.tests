@@ -8,7 +8,12 @@ test "each character has a glyph of its own" {
   expect glyphs.size == characters.size and not glyphs.has(empty_box)
 }
 
-test "any other character is an empty box" { expect glyph_for(each('\t', 'é', '雪')) == empty_box }
+test "any other character is an empty box" {
+  for code in 0..0x110000 {
+    char = Char.of(u32(code)) else continue
+    if char is not ' '..='~' | '°' | '±' | '²' | '³' | 'µ' { expect glyph_for(char) == empty_box }
+  }
+}
 
 test "every character is drawn as it is in the specimens" {
   expect characters.all(char => specimens.any(((text, _)) => text.char_list().has(char)))

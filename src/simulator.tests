@@ -1,5 +1,6 @@
 import ./cycle { black, max_length, white }
 import ./panel { Row }
+import ./plain { PlainCanvas }
 import ./samples { noise, sample_panel, table }
 
 fn Simulator.at(self, x: Int, y: Int = 0) -> F64 { @brightness_at(x, y) else panic("it's inside") }
@@ -114,6 +115,13 @@ test "a picture file has exact black and white, however fast or slow the crystal
   canvas.fill(1, 0, 2, 1, white)
   expect Simulator.settled(panel, canvas, 0).to_pgm()
     == concat(["P5\n3 2\n255\n", [0, 255, 255, 0, 0, 0]])
+}
+
+test "a picture file shows every pixel's gray, on a panel that's too slow to flicker" {
+  panel = Panel(8ms, 1.0, [Row { celsius: 0, response: 1000h }])
+  canvas = noise(75, 9, 3)
+  expect Simulator.settled(panel, canvas, 0).to_pgm()
+    == concat(["P5\n75 9\n255\n", PlainCanvas.of(canvas).grays])
 }
 
 test "a frame of another size is refused, and there's nothing outside the panel" {
