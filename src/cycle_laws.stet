@@ -16,6 +16,11 @@ pub proof fn is_on_for_exactly_its_frames(cycle: Cycle, gray: Gray, x: Size, y: 
   frames_below(cycle, start, cycle.frames_on(gray))
 }
 
+// So stopping at max_length loses nothing.
+pub proof fn the_longest_cycle_shows_every_gray_exactly(gray: Gray) {
+  claim Cycle(max_length).length == 255 and Cycle(max_length).frames_on(gray) == gray
+}
+
 // If a gray blinks at all, there's a frame in which a pixel is on and the one to its right is off,
 // and likewise for the one below it.
 pub proof fn neighbors_are_out_of_step(cycle: Cycle, gray: Gray, x: Size, y: Size) {

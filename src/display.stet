@@ -47,6 +47,10 @@ WrongSize is Shown {
 pub fn Display.new(take panel: Panel, take picture: Canvas, celsius: Int) -> Display {
   claim result.position == 0 and identical(result.upcoming_picture(), old picture)
   claim result.next_cycle == result.panel.cycle_at(celsius) and identical(result.panel, old panel)
+
+  // A caller can count the first cycle's frames before it has begun.
+  claim result.cycle() == result.panel.cycle_at(celsius) and identical(result.picture, old picture)
+
   claim every y in 0..result.frame.height {
     every x in 0..result.frame.width.round_up(8) { not result.frame.pixel(x, y) }
   }
