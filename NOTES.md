@@ -2,8 +2,11 @@
 
 ## Open questions
 - **What is the flicker limit a limit on?** SPEC.md doesn't say. Here it's the usual *percent flicker* of one pixel, (brightest − dimmest) / (brightest + dimmest) over a cycle, for the gray that flickers most, and the caller supplies it. Slow crystals smooth the blinking, so a colder panel gets a longer cycle and more grays. The eye's own smoothing isn't counted.
+- **Should the limit also hold while the cycle keeps changing?** It holds once the panel has settled on one cycle. A reading that wobbles by a degree can change the cycle every time, and then a pixel can flicker about twice as much as the limit. Waiting for a steady reading would stop that, but the cycle wouldn't always be the longest that fits.
+- **How should the table be read between its rows?** Along a straight line. A response time that curves, as the demo's does, is then overestimated between distant rows, so the panel flickers more than its limit. With only the demo's rows for −20 °C and 25 °C, a limit of 10% gives 22% at 0 °C. The alternatives are an exponential curve, or the faster of the two rows.
 - **What should happen beyond the ends of the table?** The nearest row is used, so that the screen goes on working. That's cautious in the cold, but above the warmest row a real panel may flicker more than its limit.
 - **Is there a longest cycle?** Yes, 255 frames, since that already shows each of the 256 grays exactly.
+- **In cycles of 4 and 6 frames, should a pixel's lit frames be spread out?** They come in one run, which stays within the flicker limit. In a cycle of 4, spreading them would put a half gray's diagonal neighbors in step.
 
 ## Rules that must always hold
 1. Over a full cycle, each pixel is on for exactly the number of frames that its gray is assigned.
@@ -17,7 +20,7 @@
 ## Other rules
 - If even two frames would flicker too much, the cycle is one frame, and each gray is shown as the nearer of black and white.
 - A gray near enough to black or white is shown as that, so a faint mark can vanish in a short cycle.
-- A flat gray's lit pixels are spread evenly over the screen, with no wide bands, and each pixel's lit frames evenly over the cycle.
+- A flat gray's lit pixels are spread evenly over the screen, with no wide bands, and each pixel's lit frames evenly over the cycle, except in cycles of 4 and 6. The same goes for dark pixels and frames.
 - Diagonal neighbors are out of step too, in cycles of four frames or more.
 - Temperatures are whole degrees Celsius. Between two rows, the response time follows a straight line.
 - The table's rows can be in any order. A table is refused if it's empty, has a time that isn't above zero, or has two different times for one temperature. So is a frame time that isn't above zero, or a flicker limit outside 0 to 100.

@@ -39,7 +39,7 @@ fn main() {
 | `Cycle` | Its `length`, and `frames_on(gray)`, the number of frames that a gray is assigned. |
 | `Simulator` | `settled` previews a still picture. To watch one change, start from `Simulator(panel, width, height, celsius)` and `drive` it with frames. Read it with `brightness_at` or `to_pgm`. |
 
-The package uses no clock, file or device, so the timing is yours. NOTES.md says how flicker is measured.
+The package uses no clock, file or device, so the timing is yours. NOTES.md says how flicker is measured. To stay within your limit, give the table more rows than this example has, up to the warmest that the panel will get, and smooth a temperature reading that wobbles.
 
 `stet run demo/main.stet` draws an ice radar plot, and saves previews of it at four temperatures in previews/. `stet build bench/main.stet -o tmp/bench && tmp/bench` times each job. On one x86-64 core with AVX2, a frame took 1.5 µs at 320 by 240, and 150 µs at 3840 by 2160. A canvas takes a byte for each pixel, and a display keeps two of them, a frame and 64 KB of masks.
 
@@ -60,17 +60,20 @@ Of drawing, at any coordinates:
 Of the panel and the display:
 - A panel is accepted exactly when its frame time and response times are above zero, its limit is from 0 to 100, and its table has a row and no two that disagree. It keeps the frame time, the limit and the rows that you gave it.
 - The response time is your table's at a row's temperature, the nearest row's beyond the table, and within a microsecond of the straight line between two rows.
-- The chosen cycle is within the flicker limit, as `Panel.flicker` works it out from that frame time and response time, and no longer one of up to 255 frames is. That its formula measures flicker is only tested.
+- The chosen cycle is within the flicker limit, as `Panel.flicker` works it out from that frame time and response time, and no longer one of up to 255 frames is. That's the flicker of a still picture in an unchanging cycle, and that the formula measures it is only tested.
 - Only `advance` changes what a display shows, and its picture and cycle never change in the middle of a cycle. Each cycle starts with the last picture that it accepted, and the cycle for the last temperature that it was given.
 
-Drawing, `show`, `set_temperature` and `advance` never allocate, never panic and always end.
+Drawing, `show`, `set_temperature` and `advance` never panic and always end. They never allocate either, which the compiler checks for this package's own native build.
 
 ## What's only tested
-- That a flat gray is spread evenly. For every cycle, gray and frame, the number of lit pixels in an 8 by 8 block is within 6 of its share. Among 16 pixels of a row or a column, or 16 frames of one pixel, it's within 4, except that a column in a cycle of 4 or 6 frames is within 6.
-- That diagonal neighbors are out of step.
+- That a flat gray is spread evenly, for every cycle, gray and frame:
+  - A round patch whose share is 5 lit pixels has at least one, and so does a run of one pixel's frames whose share is 2.5. The same goes for dark ones.
+  - The number of lit pixels in an 8 by 8 block is within 6 of its share. Among 16 pixels of a row or a column, or 16 frames of one pixel, it's within 4, except that a column in a cycle of 4 or 6 frames is within 6.
+- That neighbors hide each other's flicker. On the simulator, in every cycle, an 8 by 8 patch of the gray that flickers most flickers less than an eighth as much as one pixel.
+- That diagonal neighbors are out of step, in cycles of four frames or more.
 - The font. Every character is drawn and compared with a specimen in src/font.tests, so a glyph that's redrawn has to change there too.
 - The simulator, and the formula in `Panel.flicker`, which is compared with a case worked by hand and with the flicker that's measured on the simulator. Nothing has been tried on a real panel.
 - Which reason is given when a panel is refused, and which size when a picture is.
 
 ## What's checked at run time
-Asking a frame for a row or a pixel that it doesn't have panics. The simulator's indexes are checked as it runs, and so is the arithmetic on a new canvas's or display's size.
+Asking a frame for a row or a pixel that it doesn't have panics. The simulator's indexes are checked as it runs, and so is the arithmetic on a new canvas's, display's or simulator's size.
