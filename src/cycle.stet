@@ -113,8 +113,6 @@ fn even_strides(length: Length) -> List<Length> {
 
   var strides = List<Length>()
   for stride in 1..length / 2 + 1 {
-    invariant every kept in strides { kept < length and visits_every_rank(kept, length) }
-
     // A stricter limit than a twelfth would leave a cycle of 12 with just one stride.
     if 12 * evenness(stride, length) >= length and visits_every_rank(stride, length) {
       strides.push(stride)

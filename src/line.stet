@@ -79,7 +79,7 @@ internal proof fn walk_is_on_line(walk: Walk, a: Point, b: Point) {
     walk.x <= walk.right.x
   claim every y: Int { is_on_shallow(a, b, walk.x, y) == (y == walk.y) } by {
     prove is_on_shallow(a, b, walk.x, walk.y)
-    one_pixel_in_each_column(a, b, walk.x, y, walk.y)
+    one_pixel_in_each_column(a, b, walk.x, y, walk.y)  // So no other pixel is on it.
   }
 }
 
