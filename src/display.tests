@@ -1,6 +1,7 @@
 import ./cycle { black, white }
+import ./panel { Row }
 import ./plain { PlainCanvas, rows_of }
-import ./samples { noise, sample_panel, table }
+import ./samples { noise, sample_panel }
 
 fn flat(gray: u8) -> Canvas {
   var canvas = Canvas(3, 1)
@@ -47,7 +48,7 @@ test "a flat gray in a long cycle lights each 8 by 8 block about as much, in eve
 test "a dim fill has no wide dark bands" {
   var canvas = Canvas(18, 18)
   canvas.clear(5)
-  var display = Display(Panel(6ms, 15.0, table), canvas, -36)
+  var display = Display(Panel(6ms, 15.0, [Row { celsius: -36, response: 6.8s }]), canvas, -36)
 
   // So this square's share is 6 lit pixels in each frame.
   expect display.cycle().length == 156 and display.cycle().frames_on(5) == 3
@@ -58,7 +59,8 @@ test "a dim fill has no wide dark bands" {
 }
 
 test "a dim pixel doesn't use up its frames and then stay dark for half the cycle" {
-  var display = Display(sample_panel(), flat(17), -36), dark_frames = 0, longest = 0
+  panel = Panel(8ms, 15.0, [Row { celsius: -36, response: 6.8s }])
+  var display = Display(panel, flat(17), -36), dark_frames = 0, longest = 0
   expect display.cycle().length == 117 and display.cycle().frames_on(17) == 8
   for _ in 0..2 * 117 {
     display.advance()
