@@ -39,7 +39,9 @@ fn main() {
 | `Cycle` | Its `length`, and `frames_on(gray)`, the number of frames that a gray is assigned. |
 | `Simulator` | `settled` previews a still picture. To watch one change, start from `Simulator(panel, width, height, celsius)` and `drive` it with frames. Read it with `brightness_at` or `to_pgm`. |
 
-The package uses no clock, file or device, so the timing is yours. NOTES.md says how flicker is measured. To stay within your limit, give the table more rows than this example has, up to the warmest that the panel will get, and smooth a temperature reading that wobbles.
+The package uses no clock, file or device, so the timing is yours. NOTES.md says how flicker is measured.
+
+The table is read along a curve. Between two neighboring rows, each degree multiplies the response time by the same factor, so halfway from 2 s to 500 ms it's 1 s. That's still a guess, so give the table more rows than this example has. Beyond the table, the nearest row is used, and above the warmest row a real panel may then flicker past its limit. So include the warmest that the panel will get, and smooth a temperature reading that wobbles.
 
 `stet run demo/main.stet` draws an ice radar plot, and saves previews of it at four temperatures in previews/. `stet build bench/main.stet -o tmp/bench && tmp/bench` times each job. On one x86-64 core with AVX2, a frame took 1.5 µs at 320 by 240, and 150 µs at 3840 by 2160. A canvas takes a byte for each pixel, and a display keeps two of them, a frame and 64 KB of masks.
 
@@ -59,7 +61,7 @@ Of drawing, at any coordinates:
 
 Of the panel and the display:
 - A panel is accepted exactly when its frame time and response times are above zero, its limit is from 0 to 100, and its table has a row and no two that disagree. It keeps the frame time, the limit and the rows that you gave it.
-- The response time is your table's at a row's temperature, the nearest row's beyond the table, and within a microsecond of the straight line between two rows.
+- The response time is your table's at a row's temperature, the nearest row's beyond the table, and never outside two neighboring rows' times in between. There it's the curve's formula for those two rows, worked out in floating point and rounded to the nearest microsecond that's within their times. How close that comes to the true curve is only tested.
 - The chosen cycle is within the flicker limit, as `Panel.flicker` works it out from that frame time and response time, and no longer one of up to 255 frames is. That's the flicker of a still picture in an unchanging cycle, and that the formula measures it is only tested.
 - Only `advance` changes what a display shows, and its picture and cycle never change in the middle of a cycle. Each cycle starts with the last picture that it accepted, and the cycle for the last temperature that it was given.
 

@@ -125,7 +125,8 @@ internal fn Panel.settling_per_frame(self, celsius: Int) -> F64 {
   F64(9).ln() * F64(@frame_time.micros()) / F64(@response_at(celsius).micros())
 }
 
-// Follows a straight line between the two nearest rows. Beyond the table, it uses the nearest row.
+// Between two neighboring rows, each degree multiplies the time by the same factor. Beyond the
+// table, it uses the nearest row.
 pub fn Panel.response_at(self, celsius: Int) -> Duration {
   claim result > 0s
   claim table_gives(@rows, celsius, result)
@@ -142,7 +143,7 @@ spec fn table_gives(table: [Row], celsius: Int, response: Duration) -> Bool {
     (response == row.response or not stands_for(row, table, celsius)) and every warmer in table {
       if row.celsius < celsius < warmer.celsius
           and not any other in table { row.celsius < other.celsius < warmer.celsius } {
-        is_in_line(row, warmer, celsius, response)
+        is_between(row, warmer, response) and is_on_curve(row, warmer, celsius, response)
       }
     }
   }
@@ -155,12 +156,17 @@ spec fn stands_for(row: Row, table: [Row], celsius: Int) -> Bool {
     or (celsius > row.celsius and every other in table { row.celsius >= other.celsius })
 }
 
-// Whether a response time is less than a microsecond from the straight line through two rows.
-spec fn is_in_line(colder: Row, warmer: Row, celsius: Int, response: Duration) -> Bool {
-  span = warmer.celsius - colder.celsius
-  weighted = colder.response.micros() * (warmer.celsius - celsius)
-    + warmer.response.micros() * (celsius - colder.celsius)
-  (response.micros() * span - weighted).abs() < span
+spec fn is_between(colder: Row, warmer: Row, response: Duration) -> Bool {
+  colder.response <= response <= warmer.response or colder.response >= response >= warmer.response
+}
+
+// Whether a response time is p × (q / p)^((t - a) / (b - a)) as floats work it out, to the nearest
+// microsecond that's between p and q. How close floats come to the true curve is only tested.
+spec fn is_on_curve(colder: Row, warmer: Row, celsius: Int, response: Duration) -> Bool {
+  (p, q) = (colder.response.micros(), warmer.response.micros())
+  (a, b) = (colder.celsius, warmer.celsius)
+  curve = F64(p) * (F64(q) / F64(p)).pow(F64(celsius - a) / F64(b - a))
+  response.micros() == curve.round().to_int_clamped(min(p, q), max(p, q))
 }
 
 pub proof fn a_panel_follows_its_callers_table(
@@ -176,11 +182,20 @@ pub proof fn a_panel_follows_its_callers_table(
 
 fn response_between(colder: Row, warmer: Row, celsius: Int) -> Duration {
   require colder.celsius < celsius <= warmer.celsius, colder.response > 0s, warmer.response > 0s
-  claim min(colder.response, warmer.response) <= result <= max(colder.response, warmer.response)
-  claim is_in_line(colder, warmer, celsius, result)
-  claim if celsius == warmer.celsius { result == warmer.response }
+  claim is_between(colder, warmer, result)
+  claim if celsius == warmer.celsius {
+    result == warmer.response
+  } else {
+    is_on_curve(colder, warmer, celsius, result)
+  }
 
-  change = i128((warmer.response - colder.response).micros())
-  so_far = change * (i128(celsius) - colder.celsius) / (i128(warmer.celsius) - colder.celsius)
-  colder.response + Int(so_far) * 1us
+  if celsius == warmer.celsius { return warmer.response }
+
+  // The temperatures are subtracted as integers, since floats can't tell large ones apart.
+  share = F64(i128(celsius) - colder.celsius) / F64(i128(warmer.celsius) - colder.celsius)
+  (start, end) = (colder.response.micros(), warmer.response.micros())
+  micros = F64(start) * (F64(end) / F64(start)).pow(share)
+
+  // A float can't hold every time above 2^53 µs, so rounding could carry one past a row's.
+  micros.round().to_int_clamped(min(start, end), max(start, end)) * 1us
 }

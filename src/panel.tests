@@ -1,9 +1,14 @@
 import ./samples { sample_panel, table }
 
+// Returns a panel with two rows, each given as a temperature and a response time.
+fn two_rows(first: (Int, Duration), second: (Int, Duration)) -> Panel {
+  Panel(8ms, 10.0, [first, second].map(((celsius, response)) => Row { celsius, response }))
+}
+
 test "the response is read from the table, between its rows and beyond them" {
   panel = sample_panel()
   for row in table { expect panel.response_at(row.celsius) == row.response }
-  expect panel.response_at(-30) == 5s and panel.response_at(-5) == 875ms
+  expect panel.response_at(-30) == 4s and panel.response_at(-5) == 707_107us
   expect panel.response_at(each(-41, Int.min_value())) == 8s
   expect panel.response_at(each(51, Int.max_value())) == 50ms
 }
@@ -13,14 +18,49 @@ test "the rows can be in any order, and may repeat" (celsius: i8) {
   expect shuffled.response_at(celsius) == sample_panel().response_at(celsius)
 }
 
+test "halfway between two rows, the time has changed by half of their factor" {
+  panel = two_rows((-20, 2s), (0, 500ms))
+  expect panel.response_at(-10) == 1s and panel.cycle_at(-10).length == 12
+  expect panel.flicker(12, -10) == two_rows((-10, 1s), (0, 1s)).flicker(12, -10)
+}
+
+test "a data sheet's two distant rows are joined by a curve" {
+  panel = two_rows((-20, 2s), (25, 150ms))
+  expect panel.response_at(0) == 632_495us and panel.cycle_at(0).length == 8
+  expect panel.response_at(-18) == 1_782_513us and panel.cycle_at(-18).length == 21
+}
+
+test "the cycle follows the curve, whatever the order of the rows" {
+  order = each([0, 1, 2, 3], [3, 2, 1, 0], [2, 0, 3, 1])
+  panel = Panel(8ms, 10.0, order.map(at => table[at]))
+  expect [-60, -40, -30, -20, 0, 25, 50].map(celsius => panel.cycle_at(celsius).length)
+    == [92, 92, 46, 23, 6, 2, 2]
+}
+
+test "the times may rise" {
+  expect two_rows((0, 100ms), (10, 400ms)).response_at(5) == 200ms
+}
+
+test "level times stay exactly level, even ones that a float can't hold" {
+  time = each(300ms, ((1 << 60) - 1) * 1us, ((1 << 53) + 1) * 1us)
+  for celsius in -5..=15 {
+    expect two_rows((0, time), (10, time)).response_at(celsius) == time
+  }
+}
+
 test "rows may be as far apart as their types allow" {
-  panel = Panel(1us, 15.0, [
-    Row { celsius: Int.min_value(), response: (1 << 60) * 1us },
-    Row { celsius: Int.max_value(), response: 2us },
+  (lowest, highest, longest) = (Int.min_value(), Int.max_value(), (1 << 60) * 1us)
+  panel = two_rows((lowest, longest), (highest, 4us))
+  expect panel.response_at(0) == 2_147_483_648us
+  expect panel.response_at(lowest) == longest and panel.response_at(highest) == 4us
+
+  fast = Panel(1us, 15.0, [
+    Row { celsius: lowest, response: longest },
+    Row { celsius: highest, response: 2us },
   ])
 
-  expect panel.response_at(0) == ((1 << 59) + 1) * 1us
-  expect panel.cycle_at(0).length == 255 and panel.cycle_at(Int.max_value()).length == 1
+  expect fast.response_at(0) == 1_518_500_250us  // This is 2^30.5.
+  expect fast.cycle_at(0).length == 255 and fast.cycle_at(highest).length == 1
 }
 
 test "a panel that makes no sense is refused" {

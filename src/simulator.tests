@@ -54,6 +54,18 @@ test "in each response time, a pixel closes eight ninths of the gap" {
   expect simulator.at(0).is_near(8.0 / 81.0, 1e-12)
 }
 
+test "between two rows, the crystals move at the speed on the curve" {
+  rows = [Row { celsius: -20, response: 2s }, Row { celsius: 0, response: 500ms }]
+  panel = Panel(8ms, 10.0, rows)
+  var canvas = Canvas(3, 2)
+  canvas.clear(white)
+  var display = Display(panel, canvas, -10), simulator = Simulator(panel, 3, 2, -10)
+  simulator.run(edit display, 125)
+  for at in 0..6 {
+    expect simulator.at(at % 3, at / 3).is_near(8.0 / 9.0, 1e-12)
+  }
+}
+
 test "a settled panel is what a long run comes to" {
   (panel, canvas, celsius) = (sample_panel(), noise(11, 3, 7), each(50, 25, 0))
   var display = Display(panel, canvas, celsius), simulator = Simulator(panel, 11, 3, celsius)
