@@ -73,6 +73,7 @@ Drawing, `show`, `set_temperature` and `advance` never panic and always end. The
   - The number of lit pixels in an 8 by 8 block is within 6 of its share. Among 16 pixels of a row or a column, or 16 frames of one pixel, it's within 4, except that a column in a cycle of 4 or 6 frames is within 6.
 - That neighbors hide each other's flicker. On the simulator, in every cycle, an 8 by 8 patch of the gray that flickers most flickers less than an eighth as much as one pixel.
 - That diagonal neighbors are out of step, in cycles of four frames or more.
+- That the response time is within a microsecond of the true curve, or one part in a billion if that's more. It's compared with a curve that's worked out in big integers, for generated rows and for the most extreme ones.
 - The font. Every character is drawn and compared with a specimen in src/font.tests, so a glyph that's redrawn has to change there too.
 - The simulator, and the formula in `Panel.flicker`, which is compared with a case worked by hand and with the flicker that's measured on the simulator. Nothing has been tried on a real panel.
 - Which reason is given when a panel is refused, and which size when a picture is.

@@ -1,3 +1,4 @@
+import big { Nat }
 import ./samples { sample_panel, table }
 
 // Returns a panel with two rows, each given as a temperature and a response time.
@@ -61,6 +62,59 @@ test "rows may be as far apart as their types allow" {
 
   expect fast.response_at(0) == 1_518_500_250us  // This is 2^30.5.
   expect fast.cycle_at(0).length == 255 and fast.cycle_at(highest).length == 1
+}
+
+// The true curve has this many bits after the point, and is found in this many halvings.
+const precision = 96
+
+fn fixed_point(time: Duration) -> Nat { Nat.from_u64(u64(time.micros())).shl(precision) }
+
+// Finds the curve with no floats. Halfway between two of its points, it's their geometric mean.
+fn true_curve(colder: (Int, Duration), warmer: (Int, Duration), celsius: Int) -> Nat {
+  var start = fixed_point(colder.1), end = fixed_point(warmer.1), along = i128(celsius) - colder.0
+  span = i128(warmer.0) - colder.0
+  for _ in 0..precision {
+    middle = start.mul(end).sqrt()
+    along *= 2
+    if along >= span {
+      start = middle
+      along -= span
+    } else {
+      end = middle
+    }
+  }
+
+  start
+}
+
+// Whether the time is between the rows', and within a microsecond or a billionth of the true curve.
+fn follows_curve(colder: (Int, Duration), warmer: (Int, Duration), celsius: Int) -> Bool {
+  time = two_rows(colder, warmer).response_at(celsius)
+  exact = true_curve(colder, warmer, celsius)
+  error = fixed_point(time).to_integer().sub(exact.to_integer()).magnitude
+  min(colder.1, warmer.1) <= time <= max(colder.1, warmer.1)
+    and (error.compare(fixed_point(1us)) <= 0
+      or error.mul(Nat.from_u64(1_000_000_000)).compare(exact) <= 0)
+}
+
+type Micros = Int where 1 <= it <= 1 << 60
+
+test "any two rows are joined by the true curve" (temperatures: [Int; 3], p: Micros, q: Micros) {
+  [a, celsius, b] = temperatures.sorted() else panic("there are three")
+  if a < b { expect follows_curve((a, p * 1us), (b, q * 1us), celsius) }
+}
+
+test "the curve holds at the extremes of time and temperature" {
+  (lowest, highest) = (Int.min_value(), Int.max_value())
+  (a, b) = each((-20, 25), (lowest, highest), (lowest, lowest + 3), (highest - 3, highest))
+  times = [1, 3, 150_000, 999_999_999, (1 << 53) + 1, (1 << 60) - 65, (1 << 60) - 1, 1 << 60]
+  for p in times {
+    for q in times {
+      for celsius in [a, a + 1, Int((2 * i128(a) + b) / 3), b - 1, b] {
+        expect follows_curve((a, p * 1us), (b, q * 1us), celsius)
+      }
+    }
+  }
 }
 
 test "a panel that makes no sense is refused" {
