@@ -149,6 +149,20 @@ test "text is drawn a character at a time, and a newline starts another line" {
   ]
 }
 
+fn label(text: Str) -> Canvas {
+  var canvas = Canvas(40, 20)
+  canvas.text(1, 1, text, 200)
+  canvas
+}
+
+test "a minus sign is drawn as a hyphen, and Greek mu as a micro sign" {
+  expect label("\u{2212}18 \u{3bc}s") == label("-18 \u{b5}s")
+}
+
+test "a tab, an accented letter and an en dash are each a box" {
+  expect label(each("A\tB", "AéB", "A\u{2013}B")) == label("A雪B")
+}
+
 test "text is cut off at every edge, and can straddle tiles" {
   y = each(-9..8)
   for x in -13..70 {

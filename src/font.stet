@@ -15,8 +15,21 @@ const empty_box: Glyph = [0xf8, 0x88, 0x88, 0x88, 0x88, 0x88, 0xf8, 0]
 const sheet: [u8] = embed "font.txt"
 const latin1: List<Glyph> = read_sheet()
 
+// These are written by number, since each looks just like another character.
+const minus_sign: Char = '\u{2212}'
+const greek_mu: Char = '\u{3bc}'
+const micro_sign: Char = '\u{b5}'
+
 // A character that the font lacks is an empty box, so that it isn't lost unseen.
-internal fn glyph_for(char: Char) -> Glyph { latin1.get(Int(char)) else empty_box }
+internal fn glyph_for(char: Char) -> Glyph { latin1.get(Int(drawn_as(char))) else empty_box }
+
+fn drawn_as(char: Char) -> Char {
+  if char == minus_sign { '-' } else if char == greek_mu { micro_sign } else { char }
+}
+
+pub proof fn look_alikes_share_a_glyph() {
+  claim glyph_for('\u{2212}') == glyph_for('-') and glyph_for('\u{3bc}') == glyph_for('\u{b5}')
+}
 
 // Whether a pixel is inked by these characters, when the first has its top left at 0, 0.
 pub spec fn is_in_text(chars: [Char], x: Int, y: Int) -> Bool {

@@ -11,6 +11,7 @@ test "each character has a glyph of its own" {
 test "any other character is an empty box" {
   for code in 0..0x110000 {
     char = Char.of(u32(code)) else continue
+    if code is 0x2212 | 0x3bc { continue }  // These are drawn as the hyphen and the micro sign.
     if char is not ' '..='~' | '°' | '±' | '²' | '³' | 'µ' { expect glyph_for(char) == empty_box }
   }
 }
