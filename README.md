@@ -57,7 +57,7 @@ proved.stet states the last three, for a cycle with any calls of `show` and `set
 Of drawing, at any coordinates:
 - A new canvas is black. `clear`, `fill`, `line` and `text` give every pixel of their shape that's on the canvas their gray, and change no other.
 - A line's shape is the nearest pixel in each column, or in each row if it's steep. It includes both ends, stays between them, and is the same from either one.
-- A text's shape is the glyph that the font has for each character, in that character's cell. The minus sign (U+2212) has the hyphen's glyph, and Greek mu (U+03BC) has the micro sign's. What the glyphs look like is only tested.
+- A text's shape is the glyph that the font has for each character, in that character's cell. The minus sign (U+2212) has the hyphen's glyph, and Greek mu (U+03BC) has the micro sign's. A carriage return draws nothing and takes no room. What the glyphs look like is only tested.
 
 Of the panel and the display:
 - A panel is accepted exactly when its frame time and response times are above zero, its limit is from 0 to 100, and its table has a row and no two that disagree. It keeps the frame time, the limit and the rows that you gave it.

@@ -150,13 +150,27 @@ test "text is drawn a character at a time, and a newline starts another line" {
 }
 
 fn label(text: Str) -> Canvas {
-  var canvas = Canvas(40, 20)
+  var canvas = Canvas(40, 40)
   canvas.text(1, 1, text, 200)
   canvas
 }
 
 test "a minus sign is drawn as a hyphen, and Greek mu as a micro sign" {
   expect label("\u{2212}18 \u{3bc}s") == label("-18 \u{b5}s")
+}
+
+test "a carriage return draws nothing and takes no room" {
+  expect label("A\r\nB") == label("A\nB")
+  expect label(each("A\rB", "\rAB", "AB\r", "A\r\rB")) == label("AB")
+  expect label("\r") == label("")
+}
+
+test "every short mix of special characters matches the plain canvas" {
+  pieces = ["A", "\r", "\n", "\t", "\u{2212}", "\u{3bc}"]
+  text = "{pieces[each(0..6)]}{pieces[each(0..6)]}{pieces[each(0..6)]}B"
+  var plain = PlainCanvas(40, 40)
+  plain.text(1, 1, text, 200)
+  expect PlainCanvas.of(label(text)) == plain
 }
 
 test "a tab, an accented letter and an en dash are each a box" {

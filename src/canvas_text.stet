@@ -3,7 +3,7 @@
 part of canvas
 
 // Draws text with the top left of its first character at x, y, and leaves the background as it is.
-// A newline goes back to x, one line down.
+// A newline goes back to x, one line down. A carriage return draws nothing and takes no room.
 pub simd fn Canvas.text(edit self, x: Int, y: Int, text: Str, gray: Gray) {
   claim never allocates
   claim never panics
@@ -23,6 +23,7 @@ pub simd fn Canvas.text(edit self, x: Int, y: Int, text: Str, gray: Gray) {
     invariant @is_painted(old self, gray, (column, row) => is_in_text(done, column - x, row - y))
 
     spec done += [char]
+    if char == '\r' { continue }
     if char == '\n' {
       left = x
       top += line_height

@@ -36,12 +36,27 @@ pub spec fn is_in_text(chars: [Char], x: Int, y: Int) -> Bool {
   last = chars.last() else return false
   before = chars[..chars.size - 1]
   (left, top) = (char_width * last_line_size(before), line_height * before.count_of('\n'))
-  is_in_text(before, x, y) or (last != '\n' and is_in_glyph(glyph_for(last), x - left, y - top))
+  is_in_text(before, x, y)
+    or (last is not '\n' | '\r' and is_in_glyph(glyph_for(last), x - left, y - top))
 }
 
-// The number of characters since the last newline.
+// The number of characters since the last newline, not counting carriage returns.
 internal spec fn last_line_size(chars: [Char]) -> Int {
-  if chars.last() is none | some('\n') { 0 } else { last_line_size(chars[..chars.size - 1]) + 1 }
+  match chars.last() {
+    none | some('\n') => 0
+    some('\r') => last_line_size(chars[..chars.size - 1])
+    else => last_line_size(chars[..chars.size - 1]) + 1
+  }
+}
+
+// Wherever a carriage return comes, a text has the same shape without it.
+pub proof fn a_carriage_return_changes_nothing(before: [Char], after: [Char], x: Int, y: Int) {
+  claim is_in_text(before + ['\r'] + after, x, y) == is_in_text(before + after, x, y)
+  claim last_line_size(before + ['\r'] + after) == last_line_size(before + after)
+
+  if after.size > 0 {
+    a_carriage_return_changes_nothing(before, after[..after.size - 1], x, y)
+  }
 }
 
 internal spec fn is_in_glyph(glyph: Glyph, x: Int, y: Int) -> Bool {

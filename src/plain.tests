@@ -51,7 +51,7 @@ fn nearest(numerator: Int, denominator: Int) -> Int {
 }
 
 pub fn PlainCanvas.text(edit self, left: Int, top: Int, text: Str, gray: u8) {
-  drawn = text.replace("\u{2212}", "-").replace("\u{3bc}", "\u{b5}")
+  drawn = text.replace("\r", "").replace("\u{2212}", "-").replace("\u{3bc}", "\u{b5}")
   for row, line in drawn.split('\n').list() {
     for column, char in line.char_list() {
       for y, bits in glyph_for(char) {
