@@ -5,6 +5,8 @@
 // pixel down each adds a fixed stride to the rank, modulo the length. The frames visit every
 // rank, so a pixel gets exactly its share of them, and its neighbors get theirs at other times.
 
+import ./texture { bias_at }
+
 part cycle_laws
 
 pub type Gray = u8
@@ -56,13 +58,22 @@ fn design_cycle(length: Length) -> Cycle {
   best
 }
 
-// Returns how many frames of the cycle a pixel of this gray is on for.
+// Returns how many frames of the cycle a plain pixel of this gray is on for.
 pub fn Cycle.frames_on(self, gray: Gray) -> Int {
   // No other count comes closer to the gray.
   claim 2 * (255 * result - Int(gray) * @length).abs() < 255
   claim 0 <= result <= @length
 
   (Int(gray) * @length + 127) / 255
+}
+
+// Returns how many frames a shaded pixel of this gray is on for, at this place on the canvas.
+pub fn Cycle.shaded_frames_on(self, gray: Gray, x: Size, y: Size) -> Int {
+  // It's the gray's exact share, rounded down or up.
+  claim (255 * result - Int(gray) * @length).abs() < 255
+  claim 0 <= result <= @length
+
+  (Int(gray) * @length + bias_at(x, y)) / 255
 }
 
 // Returns whether a pixel of this gray is on, in the frame that has this number within the cycle.
