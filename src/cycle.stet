@@ -1,7 +1,7 @@
 // Says which pixels are on in each frame of a cycle.
 //
 // In each frame, each pixel has a rank from 0 up to the cycle's length, and it's on if its rank is
-// below the number of frames that its gray is assigned. Moving one frame on, one pixel right or one
+// below the number of frames that it's assigned. Moving one frame on, one pixel right or one
 // pixel down each adds a fixed stride to the rank, modulo the length. The frames visit every
 // rank, so a pixel gets exactly its share of them, and its neighbors get theirs at other times.
 
@@ -76,12 +76,20 @@ pub fn Cycle.shaded_frames_on(self, gray: Gray, x: Size, y: Size) -> Int {
   (Int(gray) * @length + bias_at(x, y)) / 255
 }
 
-// Returns whether a pixel of this gray is on, in the frame that has this number within the cycle.
+// Returns whether a plain pixel of this gray is on, in the frame that has this number in the cycle.
 pub fn Cycle.is_on(self, gray: Gray, x: Size, y: Size, frame: Size) -> Bool {
   claim if gray == black { not result }
   claim if gray == white { result }
 
   @rank(x, y, frame) < @frames_on(gray)
+}
+
+// The same for a shaded pixel. It has a plain one's rank, so any two neighbors are out of step.
+pub fn Cycle.is_shaded_on(self, gray: Gray, x: Size, y: Size, frame: Size) -> Bool {
+  claim if gray == black { not result }
+  claim if gray == white { result }
+
+  @rank(x, y, frame) < @shaded_frames_on(gray, x, y)
 }
 
 internal fn Cycle.rank(self, x: Size, y: Size, frame: Size) -> Rank {
@@ -115,6 +123,15 @@ internal fn Cycle.threshold(self, rank: Rank) -> Gray {
   claim every gray: Gray { (gray > result) == (rank < @frames_on(gray)) }
 
   u8((255 * rank + 127) / @length)
+}
+
+// The same for a shaded pixel at this place.
+internal inline fn Cycle.shaded_threshold(self, rank: Rank, x: Size, y: Size) -> Gray {
+  require rank < @length
+
+  claim every gray: Gray { (gray > result) == (rank < @shaded_frames_on(gray, x, y)) }
+
+  u8((255 * rank + 254 - bias_at(x, y)) / @length)
 }
 
 // Returns the strides that are fit for a run of frames, a row or a column. One that's more than

@@ -125,3 +125,93 @@ test "no flat gray has a wide band or a hole, in any frame of any cycle" {
     }
   }
 }
+
+// The expected number comes from the package as it was before it had shaded fills.
+test "plain pixels blink as they always have" {
+  var fingerprint = 0
+  for length in 1..=max_length {
+    for gray in 0..256 {
+      is_on = Cycle(length).is_on(u8(gray), gray % 7, gray % 11, gray % length)
+      fingerprint = (3 * fingerprint + Int(is_on)) % 1_000_000_007
+    }
+  }
+
+  expect fingerprint == 219_845_089
+}
+
+fn shaded_blinks(cycle: Cycle, gray: Gray, x: Size, y: Size) -> List<Bool> {
+  List.filled_by(cycle.length, frame => cycle.is_shaded_on(gray, x, y, frame))
+}
+
+// So its frames are spread just as evenly, and it flickers no more.
+test "a shaded pixel blinks as some plain gray does" (length: Length, gray: Gray, x: u32, y: u32) {
+  cycle = Cycle(length)
+  plain = u8((255 * cycle.shaded_frames_on(gray, x, y) + length / 2) / length)
+  expect cycle.frames_on(plain) == cycle.shaded_frames_on(gray, x, y)
+  expect shaded_blinks(cycle, gray, x, y) == blinks(cycle, plain, x, y)
+}
+
+test "shaded black and white never blink" (length: Length, x: Size, y: Size) {
+  expect not shaded_blinks(Cycle(length), black, x, y).has(true)
+  expect not shaded_blinks(Cycle(length), white, x, y).has(false)
+}
+
+test "a shaded pixel is out of step with its neighbors, whether they're shaded or plain" {
+  (cycle, gray) = (Cycle(each(2, 3, 4, 5, 6, 23)), each(u8(7), 64, 128, 170, 235))
+  for at in 0..256 {
+    (x, y) = (1 + at % 16, 1 + at / 16)
+    here = shaded_blinks(cycle, gray, x, y)
+    if not (here.has(true) and here.has(false)) { continue }
+
+    for near in 0..9 {
+      (near_x, near_y) = (x - 1 + near % 3, y - 1 + near / 3)
+      is_diagonal = near_x != x and near_y != y
+      if (near_x, near_y) == (x, y) or (is_diagonal and cycle.length < 4) { continue }
+      expect here != shaded_blinks(cycle, gray, near_x, near_y)
+      expect here != blinks(cycle, gray, near_x, near_y)
+    }
+  }
+}
+
+// Returns how far the lit pixels of a shaded 8 by 8 square get from their share, for any gray.
+fn worst_pulse(cycle: Cycle, left: Size, top: Size, frame: Size) -> F64 {
+  var with_threshold = [0; 256]
+  for y in top..top + 8 {
+    for x in left..left + 8 {
+      with_threshold[cycle.shaded_threshold(cycle.rank(x, y, frame), x, y)] += 1
+    }
+  }
+
+  var lit = 0, worst = 0
+  for gray in 1..256 {
+    lit += with_threshold[gray - 1]
+    worst = max(worst, (255 * lit - 64 * gray).abs())
+  }
+
+  F64(worst) / 255.0
+}
+
+test "no shaded gray pulses, in any square or frame of any cycle" {
+  cycle = Cycle(each(1..max_length + 1))
+
+  // A shaded gray lights no fewer pixels than the plain one below it, and no more than the one
+  // above. In a long cycle, those two are close enough to settle it, whatever the texture is.
+  if worst_window(cycle, 8, 8) + 64.0 / F64(cycle.length) < 8.0 { return }
+
+  // Otherwise, try each place in the texture with each rank.
+  for frame in 0..cycle.length {
+    for at in 0..256 { expect worst_pulse(cycle, at % 16, at / 16, frame) < 8.0 }
+  }
+}
+
+test "a shaded square doesn't pulse" (length: Length, gray: Gray, left: u32, top: u32) {
+  cycle = Cycle(length)
+  for frame in 0..length {
+    var lit = 0
+    for at in 0..64 {
+      lit += Int(cycle.is_shaded_on(gray, at % 8 + left, at / 8 + top, frame))
+    }
+
+    expect F64(lit).is_near(64.0 * F64(gray) / 255.0, 8.0)
+  }
+}
