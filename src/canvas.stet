@@ -7,12 +7,19 @@ import ./font {
 }
 import ./grid { cell_index }
 import ./line { Point, Walk, is_on_line, is_on_shallow, walk_is_on_line }
-import ./tile { Bits, Column, Tile, add_pixel, has_column, no_bits, tile_height, tile_width }
+import ./tile {
+  Bits, Column, Tile, add_pixel, blend, column_bit, has_column, no_bits, tile_height, tile_width,
+}
 
 part canvas_line, canvas_text
 
-// The tiles are in reading order.
-pub type Canvas { pub readonly width: Size, pub readonly height: Size, tiles: List<Tile> }
+pub type Canvas {
+  pub readonly width: Size,
+  pub readonly height: Size,
+  tiles: List<Tile>,    // In reading order.
+  shading: List<Bits>,  // Which of each tile's pixels are shaded.
+}
+  claim @shading.size == @tiles.size
   claim @tiles.size == cell_index(0, @height.ceil_div(tile_height), @width.ceil_div(tile_width))
 
   // The pixels beyond the right and bottom edges stay black, so a frame's spare bits are never on.
@@ -43,6 +50,12 @@ internal spec fn Canvas.tile(self, across: Int, down: Int) -> Tile {
   @tiles[cell_index(across, down, @tiles_across())]
 }
 
+internal spec fn Canvas.tile_shading(self, across: Int, down: Int) -> Bits {
+  require 0 <= across < @tiles_across(), 0 <= down < @tiles_down()
+
+  @shading[cell_index(across, down, @tiles_across())]
+}
+
 // The gray of a pixel that's on the canvas.
 pub spec fn Canvas.pixel(self, x: Int, y: Int) -> Gray {
   opaque
@@ -52,29 +65,50 @@ pub spec fn Canvas.pixel(self, x: Int, y: Int) -> Gray {
   u8(@tile(x / tile_width, y / tile_height).pixel(x % tile_width, y % tile_height))
 }
 
-// Whether a shape's pixels have this gray, and all the others are as they were before.
+// Whether a pixel that's on the canvas is shaded.
+pub spec fn Canvas.is_shaded(self, x: Int, y: Int) -> Bool {
+  opaque
+
+  require 0 <= x < @width, 0 <= y < @height
+
+  has_column(@tile_shading(x / tile_width, y / tile_height)[y % tile_height], x % tile_width)
+}
+
+// Whether a shape's pixels are plain and have this gray, and all the others are as they were.
 pub spec fn Canvas.is_painted(
   self,
   before: Canvas,
   gray: Gray,
   is_in_shape: fn(Size, Size) -> Bool,
 ) -> Bool {
+  @is_drawn(before, gray, false, is_in_shape)
+}
+
+// The same for a shape that's either plain or shaded.
+pub spec fn Canvas.is_drawn(
+  self,
+  before: Canvas,
+  gray: Gray,
+  is_shaded: Bool,
+  is_in_shape: fn(Size, Size) -> Bool,
+) -> Bool {
   @width == before.width and @height == before.height and every y in 0..@height {
     every x in 0..@width {
       @pixel(x, y) == if is_in_shape(x, y) { gray } else { before.pixel(x, y) }
+        and @is_shaded(x, y) == if is_in_shape(x, y) { is_shaded } else { before.is_shaded(x, y) }
     }
   }
 }
 
-// Returns a black canvas.
+// Returns a plain black canvas.
 pub fn Canvas.new(width: Size, height: Size) -> Canvas {
   claim result.width == width and result.height == height
   claim every y in 0..height {
-    every x in 0..width { result.pixel(x, y) == 0 }
+    every x in 0..width { result.pixel(x, y) == 0 and not result.is_shaded(x, y) }
   }
 
   count = width.ceil_div(tile_width) * height.ceil_div(tile_height)
-  Canvas { width, height, tiles: List.filled(count, Tile()) }
+  Canvas { width, height, tiles: List.filled(count, Tile()), shading: List.filled(count, no_bits) }
 }
 
 // Returns none for a pixel that's outside the canvas.
@@ -83,6 +117,19 @@ pub fn Canvas.gray_at(self, x: Int, y: Int) -> Gray? {
 
   if not (0 <= x < @width and 0 <= y < @height) { return none }
   @tiles[@tile_index(x / tile_width, y / tile_height)].gray_at(x % tile_width, y % tile_height)
+}
+
+// Returns whether a pixel is shaded, or none if it's outside the canvas.
+pub fn Canvas.is_shaded_at(self, x: Int, y: Int) -> Bool? {
+  claim if 0 <= x < @width and 0 <= y < @height {
+    result == @is_shaded(x, y)
+  } else {
+    result is none
+  }
+
+  if not (0 <= x < @width and 0 <= y < @height) { return none }
+  bits = @shading[@tile_index(x / tile_width, y / tile_height)]
+  bits[y % tile_height] & column_bit(x % tile_width) != 0
 }
 
 internal inline fn Canvas.tile_row(self, down: Size) -> [Tile] {
@@ -100,6 +147,7 @@ internal fn Canvas.copy_from(edit self, other: Canvas) {
   claim identical(self, other)
 
   @tiles.copy_from(other.tiles)
+  @shading.copy_from(other.shading)
 }
 
 pub fn Canvas.clear(edit self, gray: Gray) {
@@ -107,7 +155,7 @@ pub fn Canvas.clear(edit self, gray: Gray) {
   claim never panics
   claim terminates
   claim every y in 0..@height {
-    every x in 0..@width { @pixel(x, y) == gray }
+    every x in 0..@width { @pixel(x, y) == gray and not @is_shaded(x, y) }
   }
 
   @fill(0, 0, @width, @height, gray)
@@ -124,6 +172,41 @@ pub simd fn Canvas.fill(edit self, x: Int, y: Int, width: Int, height: Int, gray
     (column, row) => x <= column < x + width and y <= row < y + height,
   )
 
+  @paint_rectangle(x, y, width, height, gray, is_shaded: false)
+}
+
+// Fills the same pixels as `fill`, and makes them shaded. They mix the two nearest numbers of
+// frames, so that the area has this gray even in a short cycle.
+pub simd fn Canvas.shade(edit self, x: Int, y: Int, width: Int, height: Int, gray: Gray) {
+  claim never allocates
+  claim never panics
+  claim terminates
+  claim @is_drawn(
+    old self,
+    gray,
+    true,
+    (column, row) => x <= column < x + width and y <= row < y + height,
+  )
+
+  @paint_rectangle(x, y, width, height, gray, is_shaded: true)
+}
+
+inline fn Canvas.paint_rectangle(
+  edit self,
+  x: Int,
+  y: Int,
+  width: Int,
+  height: Int,
+  gray: Gray,
+  is_shaded: Bool,
+) {
+  claim @is_drawn(
+    old self,
+    gray,
+    is_shaded,
+    (column, row) => x <= column < x + width and y <= row < y + height,
+  )
+
   (left, right) = visible_span(x, width, @width)
   (top, bottom) = visible_span(y, height, @height)
   if left >= right or top >= bottom { return }
@@ -136,9 +219,10 @@ pub simd fn Canvas.fill(edit self, x: Int, y: Int, width: Int, height: Int, gray
     }
 
     for across in left / tile_width..right.ceil_div(tile_width) {
-      invariant @is_painted(
+      invariant @is_drawn(
         old self,
         gray,
+        is_shaded,
         (column, row) => left <= column < right
           and top <= row < bottom
           and is_before(column, row, across, down),
@@ -148,19 +232,28 @@ pub simd fn Canvas.fill(edit self, x: Int, y: Int, width: Int, height: Int, gray
       columns = columns_from(left - tile_x) & ~columns_from(right - tile_x)
       var cover = no_bits
       for line in 0..tile_height { cover[line] = lines[line] & columns }
-      @paint(across, down, cover, gray)
+      @paint(across, down, cover, gray, is_shaded)
     }
   }
 }
 
 // Sets the covered pixels of one tile, which all have to be on the canvas.
-inline fn Canvas.paint(edit self, across: Size, down: Size, cover: Bits, gray: Gray) {
+inline fn Canvas.paint(
+  edit self,
+  across: Size,
+  down: Size,
+  cover: Bits,
+  gray: Gray,
+  is_shaded: Bool = false,
+) {
   proved require across < @tiles_across(), down < @tiles_down()
   proved require is_within(cover, @width - across * tile_width, @height - down * tile_height)
 
-  claim @is_painted(old self, gray, (x, y) => covers(cover, across, down, x, y))
+  claim @is_drawn(old self, gray, is_shaded, (x, y) => covers(cover, across, down, x, y))
 
-  @tiles[@tile_index(across, down)].paint(cover, gray)
+  at = @tile_index(across, down)
+  @tiles[at].paint(cover, gray)
+  @shading[at] = blend(cover, if is_shaded { cover } else { no_bits }, @shading[at])
 }
 
 // Whether these bits of a tile include a pixel of the canvas.

@@ -6,7 +6,12 @@ type Height = Int where 0 <= it <= 11
 type X = Int where -20 <= it <= 160
 type Y = Int where -12 <= it <= 16
 
-type Shape = fill(X, Y, X, Y, Gray) | clear(Gray) | line(X, Y, X, Y, Gray) | text(X, Y, Text, Gray)
+type Shape =
+  | fill(X, Y, X, Y, Gray)
+  | shade(X, Y, X, Y, Gray)
+  | clear(Gray)
+  | line(X, Y, X, Y, Gray)
+  | text(X, Y, Text, Gray)
 
 // Whether the pixels that fill out the last tiles are still black, so that they can never be on.
 fn Canvas.has_black_margins(self) -> Bool {
@@ -33,6 +38,28 @@ test "there's no gray outside the canvas" {
   expect canvas.gray_at(each(-1, 70), 0) is none and canvas.gray_at(0, each(-1, 6)) is none
 }
 
+test "a shaded fill keeps its gray, and shades its rectangle and nothing else" {
+  var canvas = Canvas(70, 6)
+  canvas.shade(62, 3, 4, 2, 200)
+  expect [61, 62, 65, 66].map(x => canvas.gray_at(x, 3)) == [0, 200, 200, 0]
+  expect [61, 62, 65, 66].map(x => canvas.is_shaded_at(x, 3)) == [false, true, true, false]
+  expect [2, 3, 4, 5].map(y => canvas.is_shaded_at(64, y)) == [false, true, true, false]
+  expect canvas.is_shaded_at(each(-1, 70), 0) is none
+  expect canvas.is_shaded_at(0, each(-1, 6)) is none
+}
+
+test "a fill, a line and text make their own pixels plain again, even in the same gray" {
+  var canvas = Canvas(70, 11), shapes = Canvas(70, 11)
+  canvas.shade(0, 0, 70, 11, 60)
+  canvas.fill(3, 1, 9, 5, 60)
+  shapes.fill(3, 1, 9, 5, 60)
+  canvas.line(0, 10, 69, 0, 60)
+  shapes.line(0, 10, 69, 0, 60)
+  canvas.text(55, 2, "Ag", 60)
+  shapes.text(55, 2, "Ag", 60)
+  expect PlainCanvas.of(canvas).shading == PlainCanvas.of(shapes).grays.map(gray => gray == 0)
+}
+
 test "drawing matches a plain canvas" (width: Width, height: Height, shapes: List<Shape>) {
   var canvas = Canvas(width, height), plain = PlainCanvas(width, height)
   for shape in shapes {
@@ -41,9 +68,14 @@ test "drawing matches a plain canvas" (width: Width, height: Height, shapes: Lis
         canvas.fill(x, y, across, down, gray)
         plain.fill(x, y, across, down, gray)
       }
+      :shade(x, y, across, down, gray) => {
+        canvas.shade(x, y, across, down, gray)
+        plain.fill(x, y, across, down, gray, is_shaded: true)
+      }
       :clear(gray) => {
         canvas.clear(gray)
         plain.grays.fill(gray)
+        plain.shading.fill(false)
       }
       :line(x0, y0, x1, y1, gray) => {
         canvas.line(x0, y0, x1, y1, gray)
@@ -69,6 +101,20 @@ test "a fill can start and end anywhere" {
       plain.fill(start, 1, size, 3, 77)
       canvas.fill(2, start, 3, size, 178)
       plain.fill(2, start, 3, size, 178)
+      expect PlainCanvas.of(canvas) == plain and canvas.has_black_margins()
+    }
+  }
+}
+
+test "a shaded fill can start and end anywhere" {
+  edges = [Int.min_value(), -3, 0, 1, 63, 64, 65, Int.max_value()]
+  for start in edges {
+    for size in edges {
+      var canvas = Canvas(66, 5), plain = PlainCanvas(66, 5)
+      canvas.shade(start, 1, size, 3, 77)
+      plain.fill(start, 1, size, 3, 77, is_shaded: true)
+      canvas.shade(2, start, 3, size, 178)
+      plain.fill(2, start, 3, size, 178, is_shaded: true)
       expect PlainCanvas.of(canvas) == plain and canvas.has_black_margins()
     }
   }

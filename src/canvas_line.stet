@@ -36,7 +36,9 @@ inline fn Canvas.trace(edit self, a: Point, b: Point, gray: Gray, is_steep: Bool
     invariant every y in 0..@height {
       every x in 0..@width {
         @pixel_under(stroke, gray, x, y)
-          == if is_traced(a, b, is_steep, walk.x, x, y) { gray } else { (old self).pixel(x, y) }
+            == if is_traced(a, b, is_steep, walk.x, x, y) { gray } else { (old self).pixel(x, y) }
+          and @is_shaded_under(stroke, x, y)
+            == ((old self).is_shaded(x, y) and not is_traced(a, b, is_steep, walk.x, x, y))
       }
     }
 
@@ -79,6 +81,13 @@ inline fn Canvas.plot(edit self, edit stroke: Stroke, x: Size, y: Size, gray: Gr
     }
   }
 
+  claim every row in 0..@height {
+    every column in 0..@width {
+      @is_shaded_under(stroke, column, row)
+        == ((old self).is_shaded_under(old stroke, column, row) and (column != x or row != y))
+    }
+  }
+
   (across, down) = (x / tile_width, y / tile_height)
   if (down != stroke.down or across != stroke.across) and stroke.has_cover {
     @paint(stroke.across, stroke.down, stroke.cover, gray)
@@ -105,4 +114,11 @@ spec fn Canvas.pixel_under(self, stroke: Stroke, gray: Gray, x: Size, y: Size) -
   require x < @width, y < @height
 
   if covers(stroke.cover, stroke.across, stroke.down, x, y) { gray } else { @pixel(x, y) }
+}
+
+// Whether it will still be shaded.
+spec fn Canvas.is_shaded_under(self, stroke: Stroke, x: Size, y: Size) -> Bool {
+  require x < @width, y < @height
+
+  @is_shaded(x, y) and not covers(stroke.cover, stroke.across, stroke.down, x, y)
 }

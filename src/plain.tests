@@ -1,34 +1,55 @@
-// A slow and obvious canvas, with a byte for each pixel, which the real one is compared with.
+// A slow and obvious canvas, with a gray and a flag for each pixel, which the real one is compared
+// with.
 import ./canvas { Canvas }
 import ./cycle { Cycle }
 import ./font { glyph_for }
 import ./frame { Frame }
 
-pub data PlainCanvas { width: Size, height: Size, grays: List<u8> }
+pub data PlainCanvas { width: Size, height: Size, grays: List<u8>, shading: List<Bool> }
 
 pub fn PlainCanvas.new(width: Size, height: Size) -> PlainCanvas {
-  PlainCanvas { width, height, grays: List.filled(width * height, u8(0)) }
+  count = width * height
+  PlainCanvas {
+    width,
+    height,
+    grays: List.filled(count, u8(0)),
+    shading: List.filled(count, false),
+  }
 }
 
 pub fn PlainCanvas.of(canvas: Canvas) -> PlainCanvas {
   var plain = PlainCanvas(canvas.width, canvas.height)
   for y in 0..canvas.height {
     for x in 0..canvas.width {
-      plain.set(x, y, canvas.gray_at(x, y) else panic("it's inside"))
+      gray = canvas.gray_at(x, y) else panic("it's inside")
+      plain.set(x, y, gray, canvas.is_shaded_at(x, y) else panic("it's inside"))
     }
   }
 
   plain
 }
 
-pub fn PlainCanvas.set(edit self, x: Int, y: Int, gray: u8) {
-  if 0 <= x < @width and 0 <= y < @height { @grays[y * @width + x] = gray }
+pub fn PlainCanvas.set(edit self, x: Int, y: Int, gray: u8, is_shaded: Bool = false) {
+  if 0 <= x < @width and 0 <= y < @height {
+    @grays[y * @width + x] = gray
+    @shading[y * @width + x] = is_shaded
+  }
 }
 
-pub fn PlainCanvas.fill(edit self, left: Int, top: Int, width: Int, height: Int, gray: u8) {
+pub fn PlainCanvas.fill(
+  edit self,
+  left: Int,
+  top: Int,
+  width: Int,
+  height: Int,
+  gray: u8,
+  is_shaded: Bool = false,
+) {
   for y in 0..@height {
     for x in 0..@width {
-      if left <= x < i128(left) + width and top <= y < i128(top) + height { @set(x, y, gray) }
+      if left <= x < i128(left) + width and top <= y < i128(top) + height {
+        @set(x, y, gray, is_shaded)
+      }
     }
   }
 }

@@ -42,6 +42,27 @@ internal inline fn add_pixel(edit bits: Bits, column: Column, line: Line) {
   }
 }
 
+// Takes the covered pixels' bits from `inside`, and the others' from `outside`.
+internal inline fn blend(cover: Bits, inside: Bits, outside: Bits) -> Bits {
+  claim every line in 0..tile_height {
+    every column in 0..tile_width {
+      has_column(result[line], column)
+        == if has_column(cover[line], column) {
+          has_column(inside[line], column)
+        } else {
+          has_column(outside[line], column)
+        }
+    }
+  }
+
+  var bits = no_bits
+  for line in 0..tile_height {
+    bits[line] = (inside[line] & cover[line]) | (outside[line] & ~cover[line])
+  }
+
+  bits
+}
+
 // Whether a line's word has this column's bit. It has none outside the tile.
 internal spec fn has_column(word: u64, column: Int) -> Bool {
   opaque
