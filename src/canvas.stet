@@ -1,7 +1,7 @@
 // A gray picture, and what can be drawn on it. The origin is its top left pixel. Coordinates can be
 // any Int, and whatever falls outside the picture is left out.
 
-import ./cycle { Gray }
+import ./cycle { Cycle, Gray }
 import ./font {
   Glyph, char_width, glyph_for, glyph_height, is_in_glyph, is_in_text, last_line_size, line_height,
 }
@@ -74,6 +74,17 @@ pub spec fn Canvas.is_shaded(self, x: Int, y: Int) -> Bool {
   has_column(@tile_shading(x / tile_width, y / tile_height)[y % tile_height], x % tile_width)
 }
 
+// Whether a pixel that's on the canvas should be on, in the frame that has this number in a cycle.
+pub spec fn Canvas.is_on(self, cycle: Cycle, x: Size, y: Size, number: Size) -> Bool {
+  require x < @width, y < @height
+
+  if @is_shaded(x, y) {
+    cycle.is_shaded_on(@pixel(x, y), x, y, number)
+  } else {
+    cycle.is_on(@pixel(x, y), x, y, number)
+  }
+}
+
 // Whether a shape's pixels are plain and have this gray, and all the others are as they were.
 pub spec fn Canvas.is_painted(
   self,
@@ -139,6 +150,15 @@ internal inline fn Canvas.tile_row(self, down: Size) -> [Tile] {
   claim every across, tile in result { identical(tile, @tile(across, down)) }
 
   @tiles.chunk(down, @tiles_across())
+}
+
+internal inline fn Canvas.shading_row(self, down: Size) -> [Bits] {
+  proved require down < @tiles_down()
+
+  claim result.size == @tiles_across()
+  claim every across, bits in result { bits == @tile_shading(across, down) }
+
+  @shading.chunk(down, @tiles_across())
 }
 
 internal fn Canvas.copy_from(edit self, other: Canvas) {

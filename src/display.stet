@@ -112,11 +112,10 @@ pub fn Display.advance(edit self) {
 
   claim @position == (old @position + 1) % @cycle().length
 
-  // Each bit of each row follows the cycle's pattern for its pixel's gray, and spare bits are 0.
+  // Each bit of each row follows the cycle's pattern for its pixel, and spare bits are 0.
   claim every y in 0..@picture.height {
     every x in 0..@picture.width.round_up(8) {
-      @frame.pixel(x, y)
-        == (x < @picture.width and @cycle().is_on(@picture.pixel(x, y), x, y, old @position))
+      @frame.pixel(x, y) == (x < @picture.width and @picture.is_on(@cycle(), x, y, old @position))
     }
   }
 

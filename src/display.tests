@@ -1,7 +1,7 @@
 import ./cycle { black, white }
 import ./panel { Row }
 import ./plain { PlainCanvas, rows_of }
-import ./samples { noise, sample_panel }
+import ./samples { noise, sample_panel, shaded_noise }
 
 fn flat(gray: u8) -> Canvas {
   var canvas = Canvas(3, 1)
@@ -105,7 +105,7 @@ test "a canvas of another size is refused" {
 
 type Celsius = Int where -5 <= it <= 55
 type FrameCount = Int where 1 <= it <= 12
-type Step = show(seed: u8) | set_temperature(Celsius) | frames(FrameCount)
+type Step = show(seed: u8) | show_shaded(seed: u8) | set_temperature(Celsius) | frames(FrameCount)
 
 // The model writes out a whole cycle whenever it has run out of frames.
 test "a display matches a queue of whole cycles" (steps: List<Step>) {
@@ -116,6 +116,10 @@ test "a display matches a queue of whole cycles" (steps: List<Step>) {
     match step {
       :show(seed) => {
         latest = noise(9, 2, seed)
+        display.show(latest)
+      }
+      :show_shaded(seed) => {
+        latest = shaded_noise(9, 2, seed, 50)
         display.show(latest)
       }
       :set_temperature(now) => {

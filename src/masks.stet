@@ -2,17 +2,19 @@
 //
 // A pixel is on if it's brighter than the threshold for its rank. The rank of a tile's first pixel
 // settles those of all the others, so a cycle needs just one tile of thresholds for each rank, and
-// a frame is made by comparing each of the canvas's tiles with one of those masks.
+// a frame is made by comparing each of the canvas's tiles with one of those masks. Shaded pixels
+// have masks of their own, which are only written for a cycle once it has such a pixel to show.
 
 import ./canvas { Canvas, is_before }
 import ./cycle { Cycle, Gray, add_ranks, every_rank_has_a_column, max_length, ranks_add }
 import ./frame { Frame }
-import ./tile { Tile, has_column, tile_height, tile_width }
+import ./shaded_masks { ShadedMasks, bands }
+import ./tile { Tile, blend, has_column, no_bits, tile_height, tile_width }
 
 part masks_laws
 
 // There's room for the longest cycle, so that changing to another never allocates.
-internal type Masks { internal readonly cycle: Cycle, by_rank: List<Tile> }
+internal type Masks { internal readonly cycle: Cycle, by_rank: List<Tile>, shaded: ShadedMasks }
   where by_rank.size == max_length
   claim every rank in 0..@cycle.length { is_mask(@by_rank[rank], @cycle, rank) }
 
@@ -35,7 +37,7 @@ internal fn Masks.new(cycle: Cycle) -> Masks {
 
   var by_rank = List.filled(max_length, Tile())
   write_masks(edit by_rank, cycle)
-  Masks { cycle, by_rank }
+  Masks { cycle, by_rank, shaded: ShadedMasks() }
 }
 
 internal fn Masks.set_cycle(edit self, cycle: Cycle) {
@@ -93,9 +95,10 @@ simd fn write_masks(edit by_rank: [Tile], cycle: Cycle) {
 }
 
 // Makes the frame that has this number within the cycle.
-internal simd fn Masks.render(self, canvas: Canvas, number: Size, edit frame: Frame) {
+internal simd fn Masks.render(edit self, canvas: Canvas, number: Size, edit frame: Frame) {
   require frame.width == canvas.width, frame.height == canvas.height
 
+  claim @cycle == old @cycle
   claim every y in 0..canvas.height {
     every x in 0..canvas.width.round_up(8) {
       frame.pixel(x, y) == is_lit(canvas, @cycle, number, x, y)
@@ -110,12 +113,18 @@ internal simd fn Masks.render(self, canvas: Canvas, number: Size, edit frame: Fr
     invariant first_rank == @cycle.exact_rank(0, down * tile_height, number)
 
     tiles = canvas.tile_row(down)
+    shading = canvas.shading_row(down)
     var rank = first_rank
     for across, tile in tiles {
       invariant rank == @cycle.exact_rank(across * tile_width, down * tile_height, number)
       invariant is_rendered_before(frame, canvas, @cycle, number, across, down)
 
-      bits = tile.brighter_than(@by_rank[rank])
+      var bits = tile.brighter_than(@by_rank[rank])
+      if shading[across] != no_bits {
+        if @shaded.cycle != @cycle { @shaded.set_cycle(@cycle) }
+        bits = blend(shading[across], tile.brighter_than(@shaded.mask(down % bands, rank)), bits)
+      }
+
       proof mask_lights_tile(self, canvas, number, across, down)
       frame.store_tile(across, down, bits)
       proof ranks_add(@cycle, across * tile_width, down * tile_height, number, tile_width, 0)
@@ -130,5 +139,5 @@ internal simd fn Masks.render(self, canvas: Canvas, number: Size, edit frame: Fr
 // Whether a pixel should be on, in the frame that has this number. Those that pad a row never are.
 internal spec fn is_lit(canvas: Canvas, cycle: Cycle, number: Size, x: Int, y: Int) -> Bool {
   opaque
-  0 <= x < canvas.width and 0 <= y < canvas.height and cycle.is_on(canvas.pixel(x, y), x, y, number)
+  0 <= x < canvas.width and 0 <= y < canvas.height and canvas.is_on(cycle, x, y, number)
 }

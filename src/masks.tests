@@ -1,11 +1,11 @@
 import ./cycle { Length }
 import ./plain { PlainCanvas, rows_of }
-import ./samples { noise }
+import ./samples { noise, shaded_noise }
 
 type Width = Int where 0 <= it <= 200
 type Height = Int where 0 <= it <= 13
 
-fn Masks.rows(self, canvas: Canvas, number: Size) -> List<List<u8>> {
+fn Masks.rows(edit self, canvas: Canvas, number: Size) -> List<List<u8>> {
   var frame = Frame(canvas.width, canvas.height)
   @render(canvas, number, edit frame)
   rows_of(frame)
@@ -14,15 +14,31 @@ fn Masks.rows(self, canvas: Canvas, number: Size) -> List<List<u8>> {
 test "half gray in two frames is a checkerboard, and then its opposite" {
   var canvas = Canvas(12, 2)
   canvas.clear(128)
-  masks = Masks(Cycle(2))
+  var masks = Masks(Cycle(2))
   expect masks.rows(canvas, 0) == [[0b1010_1010, 0b1010_0000], [0b0101_0101, 0b0101_0000]]
   expect masks.rows(canvas, 1) == [[0b0101_0101, 0b0101_0000], [0b1010_1010, 0b1010_0000]]
 }
 
 test "a frame matches the plain one" (width: Width, height: Height, length: Length, number: u8) {
   canvas = noise(width, height, number)
-  expect Masks(Cycle(length)).rows(canvas, number)
-    == PlainCanvas.of(canvas).frame_rows(Cycle(length), number)
+  var masks = Masks(Cycle(length))
+  expect masks.rows(canvas, number) == PlainCanvas.of(canvas).frame_rows(Cycle(length), number)
+}
+
+// It's tall enough for the texture to repeat, and with 1% some tiles have no shading at all.
+test "so does one with shading" (width: Width, before: Length, length: Length, number: u8) {
+  canvas = shaded_noise(width, 22, number, each(1, 50, 100))
+  var masks = Masks(Cycle(before))
+  for cycle in [Cycle(before), Cycle(length)] {
+    masks.set_cycle(cycle)
+    expect masks.rows(canvas, number) == PlainCanvas.of(canvas).frame_rows(cycle, number)
+  }
+}
+
+test "a picture with no shading doesn't pay for writing the shaded masks" {
+  var masks = Masks(Cycle(92))
+  _ = masks.rows(noise(70, 9, 0), 0)
+  expect masks.shaded.cycle.length == 1
 }
 
 test "every mask of every cycle has the right thresholds" {

@@ -89,7 +89,14 @@ pub fn PlainCanvas.frame_rows(self, cycle: Cycle, number: Size) -> List<List<u8>
   List.filled_by(@height, y => {
     var row = List.filled(@width.ceil_div(8), u8(0))
     for x in 0..@width {
-      if cycle.is_on(@grays[y * @width + x], x, y, number) { row[x / 8] |= u8(0x80) >> (x % 8) }
+      gray = @grays[y * @width + x]
+      is_on = if @shading[y * @width + x] {
+        cycle.is_shaded_on(gray, x, y, number)
+      } else {
+        cycle.is_on(gray, x, y, number)
+      }
+
+      if is_on { row[x / 8] |= u8(0x80) >> (x % 8) }
     }
 
     row

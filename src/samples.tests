@@ -24,3 +24,16 @@ pub fn noise(width: Size, height: Size, seed: Int) -> Canvas {
 
   canvas
 }
+
+// The same, with about this percentage of its pixels shaded.
+pub fn shaded_noise(width: Size, height: Size, seed: Int, percent: Int) -> Canvas {
+  var canvas = noise(width, height, seed), rng = random.new(seed + 1)
+  for y in 0..height {
+    for x in 0..width {
+      gray = canvas.gray_at(x, y) else panic("it's inside")
+      if rng.below(100) < percent { canvas.shade(x, y, 1, 1, gray) }
+    }
+  }
+
+  canvas
+}

@@ -28,6 +28,31 @@ internal fn Tile.new() -> Tile {
   Tile {}
 }
 
+internal inline fn Tile.of(grays: [[Gray; tile_width]; tile_height]) -> Tile {
+  claim every line in 0..tile_height {
+    every column in 0..tile_width { result.pixel(column, line) == grays[line][column] }
+  }
+
+  var tile = Tile()
+  for plane in 0..8 {
+    for line in 0..tile_height { tile.planes[plane][line] = plane_of(grays[line], plane) }
+  }
+
+  tile
+}
+
+// Returns a line's word in one plane.
+inline fn plane_of(grays: [Gray; tile_width], plane: Int) -> u64 {
+  require 0 <= plane < 8
+
+  var word: u64 = 0
+  for column in 0..tile_width {
+    word |= if (grays[column] >> plane) & 1 == 1 { column_bit(column) } else { 0 }
+  }
+
+  word
+}
+
 internal inline fn column_bit(column: Column) -> u64 { u64(1) << (tile_width - 1 - column) }
 
 internal inline fn add_pixel(edit bits: Bits, column: Column, line: Line) {

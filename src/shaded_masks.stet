@@ -1,0 +1,89 @@
+// The tiles of thresholds that shaded pixels are compared with.
+//
+// A shaded pixel's threshold depends on its place in the texture as well as on its rank. Every tile
+// starts at the texture's left edge, and covers one of its four bands of rows. So a cycle needs a
+// mask for each band and each rank of a tile's first pixel.
+
+import ./cycle { Cycle, Gray, Rank, add_ranks, max_length }
+import ./texture { texture_size }
+import ./tile { Tile, tile_height, tile_width }
+
+internal const bands = texture_size / tile_height
+
+internal type Band = Int where 0 <= it < bands
+
+// There's room for the longest cycle, so that changing to another never allocates.
+internal type ShadedMasks { internal readonly cycle: Cycle, tiles: List<Tile> }
+  where tiles.size == bands * max_length
+  claim every band in 0..bands {
+    every first in 0..@cycle.length {
+      is_shaded_mask(@tiles[band * max_length + first], @cycle, band, first)
+    }
+  }
+
+// Whether each of a tile's pixels is the threshold for its own rank and place.
+internal spec fn is_shaded_mask(tile: Tile, cycle: Cycle, band: Band, first: Int) -> Bool {
+  opaque
+
+  require 0 <= first < cycle.length
+
+  every line in 0..tile_height {
+    every column in 0..tile_width {
+      tile.pixel(column, line) == cycle.shaded_threshold(
+        add_ranks(first, cycle.exact_rank(column, line, 0), cycle.length),
+        column,
+        band * tile_height + line,
+      )
+    }
+  }
+}
+
+// Starts with the masks of the shortest cycle, which are the quickest to write.
+internal fn ShadedMasks.new() -> ShadedMasks {
+  var tiles = List.filled(bands * max_length, Tile())
+  write_shaded_masks(edit tiles, Cycle(1))
+  ShadedMasks { cycle: Cycle(1), tiles }
+}
+
+internal fn ShadedMasks.set_cycle(edit self, cycle: Cycle) {
+  claim @cycle == cycle
+
+  @cycle = cycle
+  write_shaded_masks(edit @tiles, cycle)
+}
+
+internal inline fn ShadedMasks.mask(self, band: Band, first: Rank) -> read Tile {
+  claim if first < @cycle.length { is_shaded_mask(result, @cycle, band, first) }
+
+  @tiles[band * max_length + first]
+}
+
+simd fn write_shaded_masks(edit tiles: [Tile], cycle: Cycle) {
+  require tiles.size == bands * max_length
+
+  claim every band in 0..bands {
+    every first in 0..cycle.length {
+      is_shaded_mask(tiles[band * max_length + first], cycle, band, first)
+    }
+  }
+
+  // How far each pixel's rank is ahead of the first one's.
+  var ahead = [[Rank(0); tile_width]; tile_height]
+  for line in 0..tile_height {
+    for column in 0..tile_width { ahead[line][column] = cycle.rank(column, line, 0) }
+  }
+
+  for band in 0..bands {
+    for first in 0..cycle.length {
+      var thresholds = [[Gray(0); tile_width]; tile_height]
+      for line in 0..tile_height {
+        for column in 0..tile_width {
+          rank = add_ranks(first, ahead[line][column], cycle.length)
+          thresholds[line][column] = cycle.shaded_threshold(rank, column, band * tile_height + line)
+        }
+      }
+
+      tiles[band * max_length + first] = Tile.of(thresholds)
+    }
+  }
+}
