@@ -45,18 +45,18 @@ fn draw_screen(edit canvas: Canvas, status: Str) {
   draw_ice(edit canvas)
   draw_axes(edit canvas)
 
-  // A ramp of every gray shows how many of them the cycle can tell apart.
+  // A shaded ramp keeps every gray, and its texture fades as the cycle gets longer.
   canvas.text(2, 182, "Echo", black)
   canvas.fill(left - 1, 178, 258, 16, black)
-  for gray in 0..256 { canvas.fill(left + gray, 179, 1, 14, u8(gray)) }
+  for gray in 0..256 { canvas.shade(left + gray, 179, 1, 14, u8(gray)) }
 }
 
-// The layers get darker with age.
+// The layers get darker with age. They're shaded, since a short cycle would merge their grays.
 fn draw_ice(edit canvas: Canvas) {
   for x in left..right {
     for layer in 0..layers {
       y = layer_top(layer, x)
-      canvas.fill(x, y, 1, bottom - y, u8(235 - 24 * layer))
+      canvas.shade(x, y, 1, bottom - y, u8(235 - 24 * layer))
     }
 
     canvas.fill(x, bedrock(x), 1, bottom - bedrock(x), 30)

@@ -15,3 +15,22 @@ test "the demo saves a preview for each temperature" {
 
   expect Fs.files["previews/at_-20.pgm"].size == "P5\n320 200\n255\n".size + 320 * 200
 }
+
+// Returns the mean gray of a patch of the warmest preview.
+fn warm_gray(x: Int, y: Int, across: Size, down: Size) -> F64 {
+  pixels = Fs.files["previews/at_20.pgm"].last_items(width * height)
+  patch =
+    List.filled_by(across * down, at => Int(pixels[(y + at / across) * width + x + at % across]))
+  F64(patch.sum()) / F64(patch.size)
+}
+
+test "on a warm panel, each ice layer and each part of the ramp has its own gray" {
+  _ = with Console = FakeStdout.new(), Log = FakeLog.new() { main() }
+  for layer in 0..layers {
+    expect warm_gray(44, layer_top(layer, 52) + 4, 16, 8).is_near(F64(235 - 24 * layer), 3.0)
+  }
+
+  for gray in 0..256 by 16 {
+    expect warm_gray(left + gray, 179, 16, 14).is_near(F64(gray) + 7.5, 3.0)
+  }
+}
