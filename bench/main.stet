@@ -24,6 +24,22 @@ fn main() {
   var simulator = Simulator(panel, width, height, -50)
   time("a simulated frame", _ => simulator.drive(display.frame))
   time("a settled preview", _ => { simulator = Simulator.settled(panel, canvas, -50) })
+  time("a new display", _ => { display = Display(panel, canvas, -50) })
+  time("two changes of cycle, and their frames", _ => wobble(edit display))
+
+  time("a shaded fill of the screen", round => canvas.shade(0, 0, width, height, u8.wrap(round)))
+  display = Display(panel, canvas, -50)
+  time("a frame that's all shaded", _ => display.advance())
+  time("two changes of cycle, all shaded", _ => wobble(edit display))
+}
+
+// Goes through a short cycle and then the longest one.
+fn wobble(edit display: Display) {
+  for celsius in [0, -50] {
+    display.set_temperature(celsius)
+    display.advance()
+    for _ in 1..display.cycle().length { display.advance() }
+  }
 }
 
 // Doubles the number of rounds until they take long enough to measure.
