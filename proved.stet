@@ -20,14 +20,23 @@ pub fn run_cycle(edit display: Display, changes: [List<Change>]) -> List<Frame> 
     frame.width == display.picture.width and frame.height == display.picture.height
   }
 
-  // Each pixel is on for exactly the frames that its gray is assigned.
+  // Each pixel is on for exactly the frames that it's assigned.
   claim every y in 0..display.picture.height {
     every x in 0..display.picture.width {
-      result.count(frame => is_lit(frame, x, y))
-        == display.cycle().frames_on(display.picture.pixel(x, y))
+      result.count(frame => is_lit(frame, x, y)) == assigned(display, x, y)
     }
   } by {
-    lit_frames_add_up(result, display.cycle(), display.picture.pixel(x, y), x, y)
+    lit_frames_add_up(result, display, x, y)
+  }
+
+  // A plain pixel's bits depend on nothing but its own gray and place, whatever is shaded around
+  // it.
+  claim every y in 0..display.picture.height {
+    every x in 0..display.picture.width {
+      display.picture.is_shaded(x, y) or every number, frame in result {
+        is_lit(frame, x, y) == display.cycle().is_on(display.picture.pixel(x, y), x, y, number)
+      }
+    }
   }
 
   // Black and white never blink.
@@ -39,25 +48,33 @@ pub fn run_cycle(edit display: Display, changes: [List<Change>]) -> List<Frame> 
     }
   }
 
-  // Two pixels of one blinking gray are out of step, side by side or one above the other.
+  // A pixel that blinks is out of step with its neighbors, side by side or one above the other.
   claim every y in 0..display.picture.height {
     every x in 0..display.picture.width - 1 {
-      if blinks(display, x, y) and display.picture.pixel(x + 1, y) == display.picture.pixel(x, y) {
-        any frame in result { is_lit(frame, x, y) and not is_lit(frame, x + 1, y) }
-      }
+      if blinks(display, x, y) { is_out_of_step(result, display, x, y, x + 1, y) }
     }
   } by {
-    neighbors_are_out_of_step(display.cycle(), display.picture.pixel(x, y), x, y)
+    neighbors_are_out_of_step(
+      display.cycle(),
+      assigned(display, x, y),
+      assigned(display, x + 1, y),
+      x,
+      y,
+    )
   }
 
   claim every y in 0..display.picture.height - 1 {
     every x in 0..display.picture.width {
-      if blinks(display, x, y) and display.picture.pixel(x, y + 1) == display.picture.pixel(x, y) {
-        any frame in result { is_lit(frame, x, y) and not is_lit(frame, x, y + 1) }
-      }
+      if blinks(display, x, y) { is_out_of_step(result, display, x, y, x, y + 1) }
     }
   } by {
-    neighbors_are_out_of_step(display.cycle(), display.picture.pixel(x, y), x, y)
+    neighbors_are_out_of_step(
+      display.cycle(),
+      assigned(display, x, y),
+      assigned(display, x, y + 1),
+      x,
+      y,
+    )
   }
 
   var frames = List<Frame>()
@@ -81,31 +98,60 @@ spec fn is_lit(frame: Frame, x: Int, y: Int) -> Bool {
   0 <= x < frame.width and 0 <= y < frame.height and has_bit(frame.row(y)[x / 8], 7 - x % 8)
 }
 
+spec fn assigned(display: Display, x: Size, y: Size) -> Int {
+  require x < display.picture.width, y < display.picture.height
+
+  if display.picture.is_shaded(x, y) {
+    display.cycle().shaded_frames_on(display.picture.pixel(x, y), x, y)
+  } else {
+    display.cycle().frames_on(display.picture.pixel(x, y))
+  }
+}
+
 spec fn blinks(display: Display, x: Size, y: Size) -> Bool {
   require x < display.picture.width, y < display.picture.height
 
-  0 < display.cycle().frames_on(display.picture.pixel(x, y)) < display.cycle().length
+  0 < assigned(display, x, y) < display.cycle().length
+}
+
+// Whether the first pixel is ever on without the second, or the reverse if it has fewer frames.
+spec fn is_out_of_step(
+  frames: [Frame],
+  display: Display,
+  x: Size,
+  y: Size,
+  near_x: Size,
+  near_y: Size,
+) -> Bool {
+  require x <= near_x < display.picture.width, y <= near_y < display.picture.height
+
+  has_fewer = assigned(display, x, y) < assigned(display, near_x, near_y)
+  any frame in frames {
+    is_lit(frame, x, y) != has_fewer and is_lit(frame, near_x, near_y) == has_fewer
+  }
 }
 
 spec fn follows(frame: Frame, picture: Canvas, cycle: Cycle, number: Size) -> Bool {
   frame.width == picture.width and frame.height == picture.height and every y in 0..picture.height {
-    every x in 0..picture.width {
-      is_lit(frame, x, y) == cycle.is_on(picture.pixel(x, y), x, y, number)
-    }
+    every x in 0..picture.width { is_lit(frame, x, y) == picture.is_on(cycle, x, y, number) }
   }
 }
 
-proof fn lit_frames_add_up(frames: [Frame], cycle: Cycle, gray: Gray, x: Size, y: Size) {
-  require frames.size == cycle.length
-  require every number, frame in frames { is_lit(frame, x, y) == cycle.is_on(gray, x, y, number) }
-  claim frames.count(frame => is_lit(frame, x, y)) == cycle.frames_on(gray)
+proof fn lit_frames_add_up(frames: [Frame], display: Display, x: Size, y: Size) {
+  require frames.size == display.cycle().length
+  require x < display.picture.width, y < display.picture.height
+  require every number, frame in frames {
+    is_lit(frame, x, y) == display.picture.is_on(display.cycle(), x, y, number)
+  }
+
+  claim frames.count(frame => is_lit(frame, x, y)) == assigned(display, x, y)
 
   prove every n in 0..frames.size + 1 {
     frames[..n].count(frame => is_lit(frame, x, y))
-      == range_list(0, n).count(number => cycle.is_on(gray, x, y, number))
+      == range_list(0, n).count(number => display.picture.is_on(display.cycle(), x, y, number))
   }
 
-  is_on_for_exactly_its_frames(cycle, gray, x, y)
+  is_on_for_exactly_its_frames(display.cycle(), display.picture.pixel(x, y), x, y)
 }
 
 fn apply(edit display: Display, changes: [Change]) {

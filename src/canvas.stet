@@ -103,12 +103,18 @@ pub spec fn Canvas.is_drawn(
   is_shaded: Bool,
   is_in_shape: fn(Size, Size) -> Bool,
 ) -> Bool {
-  @width == before.width and @height == before.height and every y in 0..@height {
-    every x in 0..@width {
-      @pixel(x, y) == if is_in_shape(x, y) { gray } else { before.pixel(x, y) }
-        and @is_shaded(x, y) == if is_in_shape(x, y) { is_shaded } else { before.is_shaded(x, y) }
+  @width == before.width
+    and @height == before.height
+    and every y in 0..@height {
+      every x in 0..@width {
+        @pixel(x, y) == if is_in_shape(x, y) { gray } else { before.pixel(x, y) }
+      }
     }
-  }
+    and every y in 0..@height {
+      every x in 0..@width {
+        @is_shaded(x, y) == if is_in_shape(x, y) { is_shaded } else { before.is_shaded(x, y) }
+      }
+    }
 }
 
 // Returns a plain black canvas.
@@ -252,6 +258,16 @@ inline fn Canvas.paint_rectangle(
       columns = columns_from(left - tile_x) & ~columns_from(right - tile_x)
       var cover = no_bits
       for line in 0..tile_height { cover[line] = lines[line] & columns }
+      prove every row in 0..@height {
+        every column in 0..@width {
+          covers(cover, across, down, column, row)
+            == (left <= column < right
+              and top <= row < bottom
+              and column / tile_width == across
+              and row / tile_height == down)
+        }
+      }
+
       @paint(across, down, cover, gray, is_shaded)
     }
   }

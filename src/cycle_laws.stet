@@ -5,6 +5,8 @@ part of cycle
 pub proof fn is_on_for_exactly_its_frames(cycle: Cycle, gray: Gray, x: Size, y: Size) {
   claim range_list(0, cycle.length).count(frame => cycle.is_on(gray, x, y, frame))
     == cycle.frames_on(gray)
+  claim range_list(0, cycle.length).count(frame => cycle.is_shaded_on(gray, x, y, frame))
+    == cycle.shaded_frames_on(gray, x, y)
 
   spec start = cycle.rank(x, y, 0)
   prove every frame in 0..cycle.length {
@@ -14,6 +16,7 @@ pub proof fn is_on_for_exactly_its_frames(cycle: Cycle, gray: Gray, x: Size, y: 
   }
 
   frames_below(cycle, start, cycle.frames_on(gray))
+  frames_below(cycle, start, cycle.shaded_frames_on(gray, x, y))
 }
 
 // So stopping at max_length loses nothing.
@@ -21,38 +24,48 @@ pub proof fn the_longest_cycle_shows_every_gray_exactly(gray: Gray) {
   claim Cycle(max_length).length == 255 and Cycle(max_length).frames_on(gray) == gray
 }
 
-// If a gray blinks at all, there's a frame in which a pixel is on and the one to its right is off,
-// and likewise for the one below it.
-pub proof fn neighbors_are_out_of_step(cycle: Cycle, gray: Gray, x: Size, y: Size) {
-  require 0 < cycle.frames_on(gray) < cycle.length
+// If a pixel blinks at all, it's out of step with the one to its right, and with the one below it.
+// They're assigned `here` and `there` frames, which shading can make differ even in one gray. The
+// one that has no fewer frames is on in some frame where the other is off.
+pub proof fn neighbors_are_out_of_step(cycle: Cycle, here: Int, there: Int, x: Size, y: Size) {
+  require 0 < here < cycle.length
   require x + 1 <= 1 << 56, y + 1 <= 1 << 56  // The neighbors' coordinates are Sizes too.
 
   claim any frame in 0..cycle.length {
-    cycle.is_on(gray, x, y, frame) and not cycle.is_on(gray, x + 1, y, frame)
+    (cycle.rank(x, y, frame) < here) == (here >= there)
+      and (cycle.rank(x + 1, y, frame) < there) == (here < there)
   }
 
   claim any frame in 0..cycle.length {
-    cycle.is_on(gray, x, y, frame) and not cycle.is_on(gray, x, y + 1, frame)
+    (cycle.rank(x, y, frame) < here) == (here >= there)
+      and (cycle.rank(x, y + 1, frame) < there) == (here < there)
   }
 
-  // In the frame where a stride takes the rank just past the gray's count, the two differ.
-  spec across =
-    frame_with_rank(cycle, cycle.rank(x, y, 0), max(0, cycle.frames_on(gray) - cycle.x_stride))
-  spec down =
-    frame_with_rank(cycle, cycle.rank(x, y, 0), max(0, cycle.frames_on(gray) - cycle.y_stride))
+  spec across_rank = parting_rank(cycle, cycle.x_stride, here, there)
+  spec down_rank = parting_rank(cycle, cycle.y_stride, here, there)
+  spec across = frame_with_rank(cycle, cycle.rank(x, y, 0), across_rank)
+  spec down = frame_with_rank(cycle, cycle.rank(x, y, 0), down_rank)
   never_back_early(cycle.x_stride, cycle.length, 1)
-  every_rank_has_a_frame(cycle, cycle.rank(x, y, 0), max(0, cycle.frames_on(gray) - cycle.x_stride))
-  every_rank_has_a_frame(cycle, cycle.rank(x, y, 0), max(0, cycle.frames_on(gray) - cycle.y_stride))
+  every_rank_has_a_frame(cycle, cycle.rank(x, y, 0), across_rank)
+  every_rank_has_a_frame(cycle, cycle.rank(x, y, 0), down_rank)
   frames_add_a_stride(cycle, x, y, across)
   frames_add_a_stride(cycle, x, y, down)  // The pixel below goes the same way.
   pixels_add_a_stride(cycle, x, y, across)
   pixels_add_a_stride(cycle, x, y, down)
 
   // This is the frame that the first claim says exists.
-  prove cycle.is_on(gray, x, y, across) and not cycle.is_on(gray, x + 1, y, across)
+  prove (cycle.rank(x, y, across) < here) == (here >= there)
+    and (cycle.rank(x + 1, y, across) < there) == (here < there)
 
   // And this is the second's.
-  prove cycle.is_on(gray, x, y, down) and not cycle.is_on(gray, x, y + 1, down)
+  prove (cycle.rank(x, y, down) < here) == (here >= there)
+    and (cycle.rank(x, y + 1, down) < there) == (here < there)
+}
+
+// A rank at which a pixel differs from the one that's a stride ahead of it. The stride takes it
+// just past the pixel's count, or else just past the end of the cycle.
+spec fn parting_rank(cycle: Cycle, stride: Int, here: Int, there: Int) -> Int {
+  if here >= there { max(0, here - stride) } else { max(here, cycle.length - stride) }
 }
 
 // Moving by some pixels adds the same to the rank, wherever the move starts.

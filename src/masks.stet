@@ -8,7 +8,7 @@
 import ./canvas { Canvas, is_before }
 import ./cycle { Cycle, Gray, add_ranks, every_rank_has_a_column, max_length, ranks_add }
 import ./frame { Frame }
-import ./shaded_masks { ShadedMasks, bands }
+import ./shaded_masks { ShadedMasks, bands, is_shaded_mask, mask_lights_pixel }
 import ./tile { Tile, blend, has_column, no_bits, tile_height, tile_width }
 
 part masks_laws
@@ -122,7 +122,9 @@ internal simd fn Masks.render(edit self, canvas: Canvas, number: Size, edit fram
       var bits = tile.brighter_than(@by_rank[rank])
       if shading[across] != no_bits {
         if @shaded.cycle != @cycle { @shaded.set_cycle(@cycle) }
-        bits = blend(shading[across], tile.brighter_than(@shaded.mask(down % bands, rank)), bits)
+        mask = @shaded.mask(down % bands, rank)
+        proof shaded_mask_lights_tile(mask, @cycle, canvas, number, across, down)
+        bits = blend(shading[across], tile.brighter_than(mask), bits)
       }
 
       proof mask_lights_tile(self, canvas, number, across, down)

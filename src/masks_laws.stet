@@ -23,9 +23,10 @@ proof fn mask_lights_tile(masks: Masks, canvas: Canvas, number: Size, across: Si
   spec rank = masks.cycle.exact_rank(across * tile_width, down * tile_height, number)
   claim every y in down * tile_height..(down + 1) * tile_height {
     every x in across * tile_width..(across + 1) * tile_width {
-      is_lit(canvas, masks.cycle, number, x, y)
-        == (canvas.tile(across, down).pixel(x % tile_width, y % tile_height)
-          > masks.by_rank[rank].pixel(x % tile_width, y % tile_height))
+      has_column(canvas.tile_shading(across, down)[y % tile_height], x % tile_width)
+        or is_lit(canvas, masks.cycle, number, x, y)
+          == (canvas.tile(across, down).pixel(x % tile_width, y % tile_height)
+            > masks.by_rank[rank].pixel(x % tile_width, y % tile_height))
     }
   } by {
     ranks_add(
@@ -35,6 +36,43 @@ proof fn mask_lights_tile(masks: Masks, canvas: Canvas, number: Size, across: Si
       number,
       x % tile_width,
       y % tile_height,
+    )
+  }
+}
+
+proof fn shaded_mask_lights_tile(
+  mask: Tile,
+  cycle: Cycle,
+  canvas: Canvas,
+  number: Size,
+  across: Size,
+  down: Size,
+) {
+  require across < canvas.tiles_across(), down < canvas.tiles_down()
+  require is_shaded_mask(
+    mask,
+    cycle,
+    down % bands,
+    cycle.exact_rank(across * tile_width, down * tile_height, number),
+  )
+
+  claim every y in down * tile_height..(down + 1) * tile_height {
+    every x in across * tile_width..(across + 1) * tile_width {
+      not has_column(canvas.tile_shading(across, down)[y % tile_height], x % tile_width)
+        or is_lit(canvas, cycle, number, x, y)
+          == (canvas.tile(across, down).pixel(x % tile_width, y % tile_height)
+            > mask.pixel(x % tile_width, y % tile_height))
+    }
+  } by {
+    mask_lights_pixel(
+      mask,
+      cycle,
+      number,
+      across,
+      down,
+      x,
+      y,
+      canvas.tile(across, down).pixel(x % tile_width, y % tile_height),
     )
   }
 }

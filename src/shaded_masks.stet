@@ -4,9 +4,11 @@
 // starts at the texture's left edge, and covers one of its four bands of rows. So a cycle needs a
 // mask for each band and each rank of a tile's first pixel.
 
-import ./cycle { Cycle, Gray, Rank, add_ranks, max_length }
+import ./cycle { Cycle, Gray, Rank, add_ranks, max_length, ranks_add }
 import ./texture { texture_size }
-import ./tile { Tile, tile_height, tile_width }
+import ./tile { Column, Line, Tile, tile_height, tile_width }
+
+part shaded_masks_laws
 
 internal const bands = texture_size / tile_height
 
@@ -29,13 +31,18 @@ internal spec fn is_shaded_mask(tile: Tile, cycle: Cycle, band: Band, first: Int
 
   every line in 0..tile_height {
     every column in 0..tile_width {
-      tile.pixel(column, line) == cycle.shaded_threshold(
-        add_ranks(first, cycle.exact_rank(column, line, 0), cycle.length),
-        column,
-        band * tile_height + line,
-      )
+      tile.pixel(column, line) == threshold_at(cycle, band, first, column, line)
     }
   }
+}
+
+spec fn threshold_at(cycle: Cycle, band: Band, first: Int, column: Column, line: Line) -> Gray {
+  opaque
+
+  require 0 <= first < cycle.length
+
+  rank = add_ranks(first, cycle.exact_rank(column, line, 0), cycle.length)
+  cycle.shaded_threshold(rank, column, band * tile_height + line)
 }
 
 // Starts with the masks of the shortest cycle, which are the quickest to write.
@@ -74,16 +81,54 @@ simd fn write_shaded_masks(edit tiles: [Tile], cycle: Cycle) {
   }
 
   for band in 0..bands {
+    invariant every done in 0..band {
+      every rank in 0..cycle.length {
+        is_shaded_mask(tiles[done * max_length + rank], cycle, done, rank)
+      }
+    }
+
     for first in 0..cycle.length {
-      var thresholds = [[Gray(0); tile_width]; tile_height]
-      for line in 0..tile_height {
-        for column in 0..tile_width {
-          rank = add_ranks(first, ahead[line][column], cycle.length)
-          thresholds[line][column] = cycle.shaded_threshold(rank, column, band * tile_height + line)
+      invariant every done in 0..band + 1 {
+        every rank in 0..if done < band { Int(cycle.length) } else { first } {
+          is_shaded_mask(tiles[done * max_length + rank], cycle, done, rank)
         }
       }
 
-      tiles[band * max_length + first] = Tile.of(thresholds)
+      tiles[band * max_length + first] = shaded_mask(cycle, band, first, ahead)
     }
   }
+}
+
+inline fn shaded_mask(
+  cycle: Cycle,
+  band: Band,
+  first: Rank,
+  ahead: [[Rank; tile_width]; tile_height],
+) -> Tile {
+  proved require first < cycle.length
+  proved require every line in 0..tile_height {
+    every column in 0..tile_width { ahead[line][column] == cycle.exact_rank(column, line, 0) }
+  }
+
+  claim is_shaded_mask(result, cycle, band, first)
+
+  var thresholds = [[Gray(0); tile_width]; tile_height]
+  for line in 0..tile_height {
+    invariant every y in 0..line {
+      every x in 0..tile_width { thresholds[y][x] == threshold_at(cycle, band, first, x, y) }
+    }
+
+    for column in 0..tile_width {
+      invariant every y in 0..line + 1 {
+        every x in 0..tile_width {
+          if y < line or x < column { thresholds[y][x] == threshold_at(cycle, band, first, x, y) }
+        }
+      }
+
+      rank = add_ranks(first, ahead[line][column], cycle.length)
+      thresholds[line][column] = cycle.shaded_threshold(rank, column, band * tile_height + line)
+    }
+  }
+
+  Tile.of(thresholds)
 }
