@@ -7,6 +7,7 @@ import ./src/cycle {
 }
 import ./src/display { Display }
 import ./src/frame { Frame }
+import ./src/texture { frames_at, row_total, square_has_nearest_total, square_total }
 
 // What a caller can do between two frames.
 pub type Change = show(Canvas) | set_temperature(Int)
@@ -27,6 +28,18 @@ pub fn run_cycle(edit display: Display, changes: [List<Change>]) -> List<Frame> 
     }
   } by {
     lit_frames_add_up(result, display, x, y)
+  }
+
+  // Every 16 by 16 square of one shaded gray has the nearest possible total of lit frames.
+  claim every top in 0..display.picture.height - 15 {
+    every left in 0..display.picture.width - 15 {
+      if is_one_shade(display.picture, left, top) {
+        display.cycle()
+          .is_nearest_total(display.picture.pixel(left, top), lit_total(result, left, top))
+      }
+    }
+  } by {
+    lit_square_adds_up(result, display, left, top)
   }
 
   // A plain pixel's bits depend on nothing but its own gray and place, whatever is shaded around
@@ -108,6 +121,25 @@ spec fn assigned(display: Display, x: Size, y: Size) -> Int {
   }
 }
 
+spec fn is_one_shade(picture: Canvas, left: Size, top: Size) -> Bool {
+  require left + 16 <= picture.width, top + 16 <= picture.height
+
+  every y in top..top + 16 {
+    every x in left..left + 16 {
+      picture.is_shaded(x, y) and picture.pixel(x, y) == picture.pixel(left, top)
+    }
+  }
+}
+
+// Adds up the lit pixels of a 16 by 16 square, in all the frames.
+spec fn lit_total(frames: [Frame], left: Int, top: Int) -> Int {
+  range_list(top, top + 16).sum(y => lit_in_row(frames, left, y))
+}
+
+spec fn lit_in_row(frames: [Frame], left: Int, y: Int) -> Int {
+  range_list(left, left + 16).sum(x => frames.count(frame => is_lit(frame, x, y)))
+}
+
 spec fn blinks(display: Display, x: Size, y: Size) -> Bool {
   require x < display.picture.width, y < display.picture.height
 
@@ -152,6 +184,29 @@ proof fn lit_frames_add_up(frames: [Frame], display: Display, x: Size, y: Size) 
   }
 
   is_on_for_exactly_its_frames(display.cycle(), display.picture.pixel(x, y), x, y)
+}
+
+proof fn lit_square_adds_up(frames: [Frame], display: Display, left: Size, top: Size) {
+  require left + 16 <= display.picture.width, top + 16 <= display.picture.height
+  require is_one_shade(display.picture, left, top)
+  require every y in 0..display.picture.height {
+    every x in 0..display.picture.width {
+      frames.count(frame => is_lit(frame, x, y)) == assigned(display, x, y)
+    }
+  }
+
+  claim display.cycle()
+    .is_nearest_total(display.picture.pixel(left, top), lit_total(frames, left, top))
+
+  spec share = Int(display.picture.pixel(left, top)) * display.cycle().length
+  prove every y in top..top + 16 { lit_in_row(frames, left, y) == row_total(share, left, y) } by {
+    prove every x in left..left + 16 {
+      frames.count(frame => is_lit(frame, x, y)) == frames_at(share, x, y)
+    }
+  }
+
+  prove lit_total(frames, left, top) == square_total(share, left, top)
+  square_has_nearest_total(share, left, top)
 }
 
 fn apply(edit display: Display, changes: [Change]) {

@@ -24,6 +24,28 @@ pub proof fn the_longest_cycle_shows_every_gray_exactly(gray: Gray) {
   claim Cycle(max_length).length == 255 and Cycle(max_length).frames_on(gray) == gray
 }
 
+pub proof fn brighter_never_gets_fewer_frames(
+  cycle: Cycle,
+  dim: Gray,
+  bright: Gray,
+  x: Size,
+  y: Size,
+) {
+  require dim <= bright
+  claim cycle.shaded_frames_on(dim, x, y) <= cycle.shaded_frames_on(bright, x, y)
+}
+
+// Whether no other total of frames comes as near to this gray, in a square of 256 pixels.
+pub spec fn Cycle.is_nearest_total(self, gray: Gray, total: Int) -> Bool {
+  2 * (255 * total - 256 * Int(gray) * @length).abs() < 255
+}
+
+// So every gray is kept, however short the cycle is.
+pub proof fn no_two_grays_have_the_same_total(cycle: Cycle, gray: Gray, other: Gray, total: Int) {
+  require cycle.is_nearest_total(gray, total), cycle.is_nearest_total(other, total)
+  claim gray == other
+}
+
 // If a pixel blinks at all, it's out of step with the one to its right, and with the one below it.
 // They're assigned `here` and `there` frames, which shading can make differ even in one gray. The
 // one that has no fewer frames is on in some frame where the other is off.

@@ -4,6 +4,8 @@
 // own bias to that, and then rounds down. The biases repeat every 16 pixels each way, so a 16 by 16
 // square has the same ones wherever it is.
 
+part texture_laws
+
 internal const texture_size = 16
 
 // In 255ths of a frame. It's less than a whole one, so that black stays black.
