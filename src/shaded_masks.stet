@@ -81,12 +81,6 @@ simd fn write_shaded_masks(edit tiles: [Tile], cycle: Cycle) {
   }
 
   for band in 0..bands {
-    invariant every done in 0..band {
-      every rank in 0..cycle.length {
-        is_shaded_mask(tiles[done * max_length + rank], cycle, done, rank)
-      }
-    }
-
     for first in 0..cycle.length {
       invariant every done in 0..band + 1 {
         every rank in 0..if done < band { Int(cycle.length) } else { first } {
@@ -114,10 +108,6 @@ inline fn shaded_mask(
 
   var thresholds = [[Gray(0); tile_width]; tile_height]
   for line in 0..tile_height {
-    invariant every y in 0..line {
-      every x in 0..tile_width { thresholds[y][x] == threshold_at(cycle, band, first, x, y) }
-    }
-
     for column in 0..tile_width {
       invariant every y in 0..line + 1 {
         every x in 0..tile_width {

@@ -39,18 +39,20 @@ pub proof fn square_has_nearest_total(share: Int, left: Int, top: Int) {
   corner_has_nearest_total(share % 255)
 }
 
-// A row that moves right gains the same bias that it loses.
+// A row's total is the same wherever it starts.
 proof fn rows_match(share: Int, left: Int, y: Int) {
   require left >= 0
   claim row_total(share, left, y) == row_total(share, 0, y)
 
   if left > 0 {
     rows_match(share, left - 1, y)
+
+    // As it moves right, it gains the same bias that it loses.
     prove frames_at(share, left - 1, y) == frames_at(share, left - 1 + texture_size, y)
   }
 }
 
-// And a square that moves down gains the same row.
+// In the same way, a square that moves down gains the same row that it loses.
 proof fn squares_match(share: Int, top: Int) {
   require top >= 0
   claim square_total(share, 0, top) == square_total(share, 0, 0)
