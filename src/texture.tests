@@ -31,15 +31,17 @@ test "a 16 by 16 square has the nearest total, for every cycle and gray" {
   }
 }
 
-// Only the fraction in a gray's share matters here, and a cycle of one frame has every fraction.
-test "every 4 by 4 square is near its share, for every fraction of a frame" {
-  (cycle, left, top) = (Cycle(each(1, 2, 3)), each(0..texture_size), each(0..texture_size))
+test "a 4 by 4 square is near its share, for every cycle, gray and place in the texture" {
+  cycle = Cycle(each(1..max_length + 1))
   for gray in 0..256 {
-    expect F64(total(cycle, u8(gray), left, top, 4)).is_near(16.0 * share(cycle, u8(gray)), 4.0)
+    for at in 0..256 {
+      frames = total(cycle, u8(gray), at % texture_size, at / texture_size, 4)
+      expect (255 * frames - 16 * gray * cycle.length).abs() < 4 * 255
+    }
   }
 }
 
-test "so is a 4 by 4 square in any cycle" (length: Length, gray: Gray, left: u32, top: u32) {
+test "so is a 4 by 4 square that's anywhere" (length: Length, gray: Gray, left: u32, top: u32) {
   cycle = Cycle(length)
   expect F64(total(cycle, gray, left, top, 4)).is_near(16.0 * share(cycle, gray), 4.0)
 }
