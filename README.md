@@ -1,5 +1,5 @@
 # frostgray
-Draws gray fills, lines and text on a panel whose pixels are only on or off. It makes each gray by blinking a pixel through a cycle of one-bit frames, with its neighbors out of step. From your table of response times, it picks the longest cycle that stays within your flicker limit, so as cold slows the crystals, you get more grays.
+Draws gray fills, lines and text on a panel whose pixels are only on or off. It makes each gray by blinking a pixel through a cycle of one-bit frames, with its neighbors out of step. From your table of response times, it picks the longest cycle that stays within your flicker limit, so as cold slows the crystals, you get more grays. A shaded fill keeps every gray even when the cycle is short.
 
 Add it to a program with `stet add DIR field/frostgray`, where DIR is this folder. This example saves a picture, so it also needs `may edit preview.pgm` among the limits in your package.stet.
 
@@ -16,7 +16,7 @@ fn main() {
 
   var canvas = Canvas(128, 64)
   canvas.clear(white)
-  canvas.fill(8, 24, 112, 32, 170)
+  canvas.shade(8, 24, 112, 32, 170)
   canvas.line(8, 55, 119, 24, black)
   canvas.text(8, 8, "Firn at -18°C", 60)
 
@@ -33,29 +33,42 @@ fn main() {
 | Type | What it's for |
 |-|-|
 | `Panel` | The frame time, the flicker limit in percent, and 10%-to-90% response times by temperature. `cycle_at(celsius)` says which cycle it would choose, and `flicker(length, celsius)` why. |
-| `Canvas` | `clear`, `fill`, `line`, `text` and `gray_at`. Grays run from 0 (black, always off) to 255 (white, always on). If your panel's pixels are dark when they're on, invert the bytes that you send. |
+| `Canvas` | `clear`, `fill`, `shade`, `line`, `text`, `gray_at` and `is_shaded_at`. Grays run from 0 (black, always off) to 255 (white, always on). If your panel's pixels are dark when they're on, invert the bytes that you send. |
 | `Display` | `advance()` makes the next `frame`. `show(canvas)` and `set_temperature(celsius)` take effect when the cycle ends. |
 | `Frame` | `row(y)` has eight pixels in each byte, with the leftmost in the highest bit. |
-| `Cycle` | Its `length`, and `frames_on(gray)`, the number of frames that a gray is assigned. |
+| `Cycle` | Its `length`, and the number of frames that a pixel is assigned: `frames_on(gray)` if it's plain, and `shaded_frames_on(gray, x, y)` if it's shaded. |
 | `Simulator` | `settled` previews a still picture. To watch one change, start from `Simulator(panel, width, height, celsius)` and `drive` it with frames. Read it with `brightness_at` or `to_pgm`. |
 
 The package uses no clock, file or device, so the timing is yours. NOTES.md says how flicker is measured.
 
 The table is read along a curve. Between two neighboring rows, each degree multiplies the response time by the same factor, so halfway from 2 s to 500 ms it's 1 s. That's still a guess, so give the table more rows than this example has. Beyond the table, the nearest row is used, and above the warmest row a real panel may then flicker past its limit. So include the warmest that the panel will get, and smooth a temperature reading that wobbles.
 
-`stet run demo/main.stet` draws an ice radar plot, and saves previews of it at four temperatures in previews/. `stet build bench/main.stet -o tmp/bench && tmp/bench` times each job. On one x86-64 core with AVX2, a frame took 1.5 µs at 320 by 240, and 150 µs at 3840 by 2160. A canvas takes a byte for each pixel, and a display keeps two of them, a frame and 64 KB of masks.
+`stet run demo/main.stet` draws an ice radar plot, and saves previews of it at four temperatures in previews/. `stet build bench/main.stet -o tmp/bench && tmp/bench` times each job. On one x86-64 core with AVX2, a frame with no shading took 1.7 µs at 320 by 240, and 145 µs at 3840 by 2160. A canvas takes nine bits for each pixel, and a display keeps two of them, a frame and 320 KB of masks.
+
+## Which fill to use
+A cycle of n frames has only n + 1 grays, and a warm panel's cycle is short. `fill` gives all its pixels the nearest of those grays. `shade` takes the same arguments, and mixes the two nearest in a fine texture that stands still, so that the area has the gray that you asked for.
+- Use `shade` for areas whose grays have to be told apart, such as a plot's layers or a ramp. It takes 16 by 16 pixels to be sure of telling every gray from the next. The texture shows most on a warm panel, and fades as the cycle gets longer.
+- Use `fill` for thin bars, small marks and the background of small text, which a texture would break up. Nearby grays may merge, so choose ones that are far apart.
+
+Lines, text and `clear` are always plain, like `fill`, even on top of shading.
+
+What shading costs, on the same core:
+- `shade` is as fast as `fill`. A frame that's all shaded took 2.7 µs at 320 by 240, and 255 µs at 3840 by 2160.
+- After the cycle's length changes, and on a new display, the first frame that has any shading also writes the shaded masks. That took about 2 µs for each frame in the cycle, so 0.5 ms at most, on a screen of any size.
+- It takes one of each pixel's nine bits, and 255 KB of the masks. That memory is set aside whether you shade or not, so that showing a picture never allocates. Keeping track of that bit makes a picture with no shading up to about 15% slower to draw, show and make frames of.
 
 ## What's proved
 Of the bytes that `Frame.row` gives you after `advance`, at every size:
-- Each pixel's bit is what `Cycle.is_on` says for its gray and that frame of the cycle, and a row's spare bits are 0. Before the first `advance`, every bit is 0.
-- Over a cycle, a pixel is on for exactly its assigned number of frames, and that's the number that comes nearest to its gray.
-- Black is never on, and white is never off.
-- Two pixels of one blinking gray, side by side or one above the other, differ in at least one frame of the cycle.
+- Each pixel's bit is what `Cycle.is_on` says for its gray, its place and that frame of the cycle, or `Cycle.is_shaded_on` if it's shaded. So shading never changes a plain pixel. A row's spare bits are 0. Before the first `advance`, every bit is 0.
+- Over a cycle, a pixel is on for exactly its assigned number of frames. For a plain pixel, that's the number that comes nearest to its gray. For a shaded one, it's its gray's exact share rounded down or up, and at one place a brighter gray never gets fewer.
+- Every 16 by 16 square of one shaded gray, at any position, has the total of lit frames that comes nearest to that gray. No two grays have the same total, in any cycle.
+- Black is never on, and white is never off, plain or shaded.
+- Two blinking pixels, side by side or one above the other, differ in at least one frame of the cycle, whether both, one or neither is shaded.
 
-proved.stet states the last three, for a cycle with any calls of `show` and `set_temperature` between its frames.
+proved.stet states the last four, for a cycle with any calls of `show` and `set_temperature` between its frames.
 
 Of drawing, at any coordinates:
-- A new canvas is black. `clear`, `fill`, `line` and `text` give every pixel of their shape that's on the canvas their gray, and change no other.
+- A new canvas is black and plain. `clear`, `fill`, `shade`, `line` and `text` give every pixel of their shape that's on the canvas their gray, and change no other. `shade` makes those pixels shaded, and the others make them plain.
 - A line's shape is the nearest pixel in each column, or in each row if it's steep. It includes both ends, stays between them, and is the same from either one.
 - A text's shape is the glyph that the font has for each character, in that character's cell. The minus sign (U+2212) has the hyphen's glyph, and Greek mu (U+03BC) has the micro sign's. A carriage return draws nothing and takes no room. What the glyphs look like is only tested.
 
@@ -63,16 +76,22 @@ Of the panel and the display:
 - A panel is accepted exactly when its frame time and response times are above zero, its limit is from 0 to 100, and its table has a row and no two that disagree. It keeps the frame time, the limit and the rows that you gave it.
 - The response time is your table's at a row's temperature, the nearest row's beyond the table, and never outside two neighboring rows' times in between. There it's the curve's formula for those two rows, worked out in floating point and rounded to the nearest microsecond that's within their times. How close that comes to the true curve is only tested.
 - The chosen cycle is within the flicker limit, as `Panel.flicker` works it out from that frame time and response time, and no longer one of up to 255 frames is. That's the flicker of a still picture in an unchanging cycle, and that the formula measures it is only tested.
-- Only `advance` changes what a display shows, and its picture and cycle never change in the middle of a cycle. Each cycle starts with the last picture that it accepted, and the cycle for the last temperature that it was given.
+- Only `advance` changes what a display shows, and its picture and cycle never change in the middle of a cycle. Each cycle starts with the last picture that it accepted, shading and all, and the cycle for the last temperature that it was given.
 
 Drawing, `show`, `set_temperature` and `advance` never panic and always end. They never allocate either, which the compiler checks for this package's own native build.
 
 ## What's only tested
-- That a flat gray is spread evenly, for every cycle, gray and frame:
+- That a flat plain gray is spread evenly, for every cycle, gray and frame:
   - A round patch whose share is 5 lit pixels has at least one, and so does a run of one pixel's frames whose share is 2.5. The same goes for dark ones.
   - The number of lit pixels in an 8 by 8 block is within 6 of its share. Among 16 pixels of a row or a column, or 16 frames of one pixel, it's within 4, except that a column in a cycle of 4 or 6 frames is within 6.
-- That neighbors hide each other's flicker. On the simulator, in every cycle, an 8 by 8 patch of the gray that flickers most flickers less than an eighth as much as one pixel.
-- That diagonal neighbors are out of step, in cycles of four frames or more.
+- That a shaded gray is fine and doesn't pulse, for every cycle, gray and position:
+  - The frames of a 4 by 4 square add up to within 4 of its share.
+  - In each frame, the number of lit pixels in an 8 by 8 square is within 8 of its share.
+- That the texture is smooth. Through a slight blur, its most uneven gray is no worse than a Bayer matrix's.
+- That a shaded pixel blinks just as a plain one with as many frames would there, so its frames are spread as evenly.
+- That `Cycle.is_on` says what it did before there were shaded fills. It's compared with a fingerprint of its old answers, for every cycle and gray.
+- That neighbors hide each other's flicker. On the simulator, in every cycle, a plain 8 by 8 patch of the gray that flickers most flickers less than an eighth as much as one pixel.
+- That diagonal neighbors are out of step, plain or shaded, in cycles of four frames or more.
 - That the response time is within a microsecond of the true curve, or one part in a billion if that's more. It's compared with a curve that's worked out in big integers, for generated rows and for the most extreme ones.
 - The font. Every character is drawn and compared with a specimen in src/font.tests, so a glyph that's redrawn has to change there too.
 - The simulator, and the formula in `Panel.flicker`, which is compared with a case worked by hand and with the flicker that's measured on the simulator. Nothing has been tried on a real panel.

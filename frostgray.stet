@@ -16,7 +16,8 @@ pub type Gray = cycle.Gray
 pub const black: Gray = cycle.black
 pub const white: Gray = cycle.white
 
-// The pattern that pixels blink in. With n frames it shows n + 1 grays, counting black and white.
+// The pattern that pixels blink in. With n frames a pixel shows n + 1 grays, counting black and
+// white, and a shaded area mixes those.
 pub type Cycle = cycle.Cycle
 pub type Length = cycle.Length
 

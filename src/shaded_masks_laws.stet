@@ -21,6 +21,7 @@ internal proof fn mask_lights_pixel(
     cycle.exact_rank(across * tile_width, down * tile_height, number),
   )
 
+  // Only the black pixels that pad a canvas can be too far out to be Sizes.
   claim if gray == 0 { not (gray > mask.pixel(x % tile_width, y % tile_height)) }
   claim if x <= 1 << 56 and y <= 1 << 56 {
     cycle.is_shaded_on(u8(gray), x, y, number)
