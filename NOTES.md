@@ -1,18 +1,23 @@
 # Notes
 
 ## Rules that must always hold
-1. Over a full cycle, each pixel is on for exactly the number of frames that it's assigned.
-2. Pure black and pure white never blink, plain or shaded.
+1. Over a full cycle, each pixel is on for exactly the number of frames that it's assigned. In the negative, it's on for the others.
+2. Pure black and pure white never blink, plain or shaded. In the negative, black is always on and white is always off.
 3. Neighboring pixels of one gray never blink in step, whether both, one or neither is shaded.
 4. The cycle is the longest one that stays within the flicker limit, for the response time that's read from the table.
-5. A new picture or temperature takes effect only between cycles, and then all at once. Shading is part of the picture.
+5. A new picture, a new temperature or a switch of the negative takes effect only between cycles, and then all at once. Shading is part of the picture.
 6. Drawing changes the pixels of the shape and no others, however far off the screen it reaches. A text's shape is its glyphs.
-7. The spare bits at the end of a frame's row are 0.
+7. The spare bits at the end of a frame's row are 0, in the negative too.
 8. The response time is exactly the table's at a row, and between two rows it's never outside their times.
-9. In a cycle of n frames, every 16 by 16 square of one shaded gray g has the whole number of lit frames that's nearest to 256 × g × n / 255. So no two grays give the same total, at any temperature.
-10. A plain pixel's bit in each frame is the one that it had before there were shaded fills, whatever is shaded around it.
+9. In a cycle of n frames, every 16 by 16 square of one shaded gray g has the whole number of lit frames that's nearest to 256 × g × n / 255, or in the negative to 256 × (255 − g) × n / 255. So no two grays give the same total, at any temperature.
+10. With the negative off, a plain pixel's bit in each frame is the one that it had before there were shaded fills, whatever is shaded around it.
+11. In the negative, each pixel is on in exactly the frames in which it would otherwise be off, plain or shaded.
+12. A display whose negative is never switched on gives the frames that it did before there was a switch.
 
 ## Other rules
+- The negative can be switched at any time, but it waits for the cycle to end, since switching sooner would break rules 1, 2 and 5. The last setting counts, so switching it on and off again within one cycle shows nothing.
+- A new display has its negative off. The switch stays as it was set, through new pictures and temperatures.
+- The negative belongs to the display. A canvas, the display's picture, the numbers that a cycle assigns, the choice of cycle, the reported flicker and a settled preview are the same either way. In the negative, the rules below on a gray's lit frames and pixels are about its dark ones, so a gray g shows as 255 − g.
 - The flicker limit is on one pixel's *percent flicker*, (brightest − dimmest) / (brightest + dimmest) over a cycle, for the gray that flickers most, in an unchanging cycle. The eye's own smoothing isn't counted.
 - The package doesn't wait for a steady temperature, so smoothing the reading is the caller's job. A reading that wobbles can change the cycle every time, and then a pixel can flicker past the limit.
 - The longest cycle is 255 frames, since that already shows each of the 256 grays exactly.
@@ -28,7 +33,7 @@
 - Beyond the table, the nearest row is used. Above the warmest row, a real panel may then flicker past its limit.
 - The table's rows can be in any order. A table is refused if it's empty, has a time that isn't above zero, or has two different times for one temperature. So is a frame time that isn't above zero, or a flicker limit outside 0 to 100.
 - The simulated crystals close a fixed share of the gap in each frame, and rise as fast as they fall. A gray is a share of the time, with no gamma correction.
-- A canvas starts black and plain, and a display's frame is black until its first `advance`.
+- A canvas starts black and plain, and a display's frame is all off until its first `advance`, even if its negative is switched on.
 - A canvas of an absurd size may panic.
 - `show` copies the canvas, replaces any picture that's still waiting, and refuses a canvas of another size.
 - A shaded fill covers the same pixels as a fill, and makes them shaded. Clearing, ordinary fills, lines and text make the pixels that they cover plain. A pixel reads as the gray that was drawn, either way.
