@@ -167,6 +167,26 @@ internal inline fn Canvas.shading_row(self, down: Size) -> [Bits] {
   @shading.chunk(down, @tiles_across())
 }
 
+// Returns the pixels of a tile that are on the canvas.
+internal inline fn Canvas.tile_cover(self, across: Size, down: Size) -> Bits {
+  proved require across < @tiles_across(), down < @tiles_down()
+
+  claim every line in 0..tile_height {
+    every column in 0..tile_width {
+      has_column(result[line], column)
+        == (across * tile_width + column < @width and down * tile_height + line < @height)
+    }
+  }
+
+  columns = ~columns_from(@width - across * tile_width)
+  var cover = no_bits
+  for line in 0..tile_height {
+    cover[line] = if down * tile_height + line < @height { columns } else { 0 }
+  }
+
+  cover
+}
+
 internal fn Canvas.copy_from(edit self, other: Canvas) {
   require other.width == @width, other.height == @height
 

@@ -129,7 +129,7 @@ pub fn Display.advance(edit self) {
     @has_next_picture = false
   }
 
-  @masks.render(@picture, @position, edit @frame)
+  @masks.render(@picture, @position, false, edit @frame)
   @position = (@position + 1) % @masks.cycle.length
 }
 

@@ -9,7 +9,7 @@ import ./canvas { Canvas, is_before }
 import ./cycle { Cycle, Gray, add_ranks, every_rank_has_a_column, max_length, ranks_add }
 import ./frame { Frame }
 import ./shaded_masks { ShadedMasks, bands, is_shaded_mask, mask_lights_pixel }
-import ./tile { Tile, blend, has_column, no_bits, tile_height, tile_width }
+import ./tile { Tile, blend, has_column, invert, no_bits, tile_height, tile_width }
 
 part masks_laws
 
@@ -94,14 +94,20 @@ simd fn write_masks(edit by_rank: [Tile], cycle: Cycle) {
   }
 }
 
-// Makes the frame that has this number within the cycle.
-internal simd fn Masks.render(edit self, canvas: Canvas, number: Size, edit frame: Frame) {
+// Makes the frame that has this number within the cycle, or its negative.
+internal simd fn Masks.render(
+  edit self,
+  canvas: Canvas,
+  number: Size,
+  is_negative: Bool,
+  edit frame: Frame,
+) {
   require frame.width == canvas.width, frame.height == canvas.height
 
   claim @cycle == old @cycle
   claim every y in 0..canvas.height {
     every x in 0..canvas.width.round_up(8) {
-      frame.pixel(x, y) == is_lit(canvas, @cycle, number, x, y)
+      frame.pixel(x, y) == is_lit(canvas, @cycle, number, is_negative, x, y)
     }
   }
 
@@ -117,7 +123,7 @@ internal simd fn Masks.render(edit self, canvas: Canvas, number: Size, edit fram
     var rank = first_rank
     for across, tile in tiles {
       invariant rank == @cycle.exact_rank(across * tile_width, down * tile_height, number)
-      invariant is_rendered_before(frame, canvas, @cycle, number, across, down)
+      invariant is_rendered_before(frame, canvas, @cycle, number, is_negative, across, down)
 
       var bits = tile.brighter_than(@by_rank[rank])
       if shading[across] != no_bits {
@@ -128,6 +134,7 @@ internal simd fn Masks.render(edit self, canvas: Canvas, number: Size, edit fram
       }
 
       proof mask_lights_tile(self, canvas, number, across, down)
+      if is_negative { bits = invert(canvas.tile_cover(across, down), bits) }
       frame.store_tile(across, down, bits)
       proof ranks_add(@cycle, across * tile_width, down * tile_height, number, tile_width, 0)
       rank = add_ranks(rank, step_right, length)
@@ -139,7 +146,16 @@ internal simd fn Masks.render(edit self, canvas: Canvas, number: Size, edit fram
 }
 
 // Whether a pixel should be on, in the frame that has this number. Those that pad a row never are.
-internal spec fn is_lit(canvas: Canvas, cycle: Cycle, number: Size, x: Int, y: Int) -> Bool {
+internal spec fn is_lit(
+  canvas: Canvas,
+  cycle: Cycle,
+  number: Size,
+  is_negative: Bool,
+  x: Int,
+  y: Int,
+) -> Bool {
   opaque
-  0 <= x < canvas.width and 0 <= y < canvas.height and canvas.is_on(cycle, x, y, number)
+  0 <= x < canvas.width
+    and 0 <= y < canvas.height
+    and canvas.is_on(cycle, x, y, number) != is_negative
 }

@@ -5,9 +5,14 @@ import ./samples { noise, shaded_noise }
 type Width = Int where 0 <= it <= 200
 type Height = Int where 0 <= it <= 13
 
-fn Masks.rows(edit self, canvas: Canvas, number: Size) -> List<List<u8>> {
+fn Masks.rows(
+  edit self,
+  canvas: Canvas,
+  number: Size,
+  is_negative: Bool = false,
+) -> List<List<u8>> {
   var frame = Frame(canvas.width, canvas.height)
-  @render(canvas, number, edit frame)
+  @render(canvas, number, is_negative, edit frame)
   rows_of(frame)
 }
 
@@ -33,6 +38,24 @@ test "so does one with shading" (width: Width, before: Length, length: Length, n
     masks.set_cycle(cycle)
     expect masks.rows(canvas, number) == PlainCanvas.of(canvas).frame_rows(cycle, number)
   }
+}
+
+test "so does a negative" (width: Width, height: Height, length: Length, number: u8) {
+  canvas = shaded_noise(width, height, number, each(0, 50))
+  var masks = Masks(Cycle(length))
+  expect masks.rows(canvas, number, is_negative: true)
+    == PlainCanvas.of(canvas).frame_rows(Cycle(length), number, is_negative: true)
+}
+
+// Comparing whole frames covers the spare bits, and the padding that no row has.
+test "the negative of black is the frame of white, with nothing lit beyond the edges" {
+  (width, height) = (each(Size(0), 1, 8, 63, 64, 65, 128), each(Size(0), 1, 4, 7))
+  var canvas = Canvas(width, height), masks = Masks(Cycle(3))
+  var of_black = Frame(width, height), of_white = Frame(width, height)
+  masks.render(canvas, 0, is_negative: true, edit of_black)
+  canvas.clear(255)
+  masks.render(canvas, 0, is_negative: false, edit of_white)
+  expect of_black == of_white
 }
 
 test "a picture with no shading doesn't pay for writing the shaded masks" {

@@ -7,12 +7,15 @@ spec fn is_rendered_before(
   canvas: Canvas,
   cycle: Cycle,
   number: Size,
+  is_negative: Bool,
   across: Int,
   down: Int,
 ) -> Bool {
   every y in 0..frame.height {
     every x in 0..frame.width.round_up(8) {
-      if is_before(x, y, across, down) { frame.pixel(x, y) == is_lit(canvas, cycle, number, x, y) }
+      if is_before(x, y, across, down) {
+        frame.pixel(x, y) == is_lit(canvas, cycle, number, is_negative, x, y)
+      }
     }
   }
 }
@@ -24,7 +27,7 @@ proof fn mask_lights_tile(masks: Masks, canvas: Canvas, number: Size, across: Si
   claim every y in down * tile_height..(down + 1) * tile_height {
     every x in across * tile_width..(across + 1) * tile_width {
       has_column(canvas.tile_shading(across, down)[y % tile_height], x % tile_width)
-        or is_lit(canvas, masks.cycle, number, x, y)
+        or is_lit(canvas, masks.cycle, number, is_negative: false, x, y)
           == (canvas.tile(across, down).pixel(x % tile_width, y % tile_height)
             > masks.by_rank[rank].pixel(x % tile_width, y % tile_height))
     }
@@ -59,7 +62,7 @@ proof fn shaded_mask_lights_tile(
   claim every y in down * tile_height..(down + 1) * tile_height {
     every x in across * tile_width..(across + 1) * tile_width {
       not has_column(canvas.tile_shading(across, down)[y % tile_height], x % tile_width)
-        or is_lit(canvas, cycle, number, x, y)
+        or is_lit(canvas, cycle, number, is_negative: false, x, y)
           == (canvas.tile(across, down).pixel(x % tile_width, y % tile_height)
             > mask.pixel(x % tile_width, y % tile_height))
     }

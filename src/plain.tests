@@ -84,8 +84,14 @@ pub fn PlainCanvas.text(edit self, left: Int, top: Int, text: Str, gray: u8) {
   }
 }
 
-// Makes a frame's rows a pixel at a time, from the cycle's definition.
-pub fn PlainCanvas.frame_rows(self, cycle: Cycle, number: Size) -> List<List<u8>> {
+// Makes a frame's rows a pixel at a time, from the cycle's definition. In the negative, a pixel is
+// on exactly when it would otherwise be off.
+pub fn PlainCanvas.frame_rows(
+  self,
+  cycle: Cycle,
+  number: Size,
+  is_negative: Bool = false,
+) -> List<List<u8>> {
   List.filled_by(@height, y => {
     var row = List.filled(@width.ceil_div(8), u8(0))
     for x in 0..@width {
@@ -96,7 +102,7 @@ pub fn PlainCanvas.frame_rows(self, cycle: Cycle, number: Size) -> List<List<u8>
         cycle.is_on(gray, x, y, number)
       }
 
-      if is_on { row[x / 8] |= u8(0x80) >> (x % 8) }
+      if is_on != is_negative { row[x / 8] |= u8(0x80) >> (x % 8) }
     }
 
     row

@@ -88,6 +88,20 @@ internal inline fn blend(cover: Bits, inside: Bits, outside: Bits) -> Bits {
   bits
 }
 
+// Inverts the covered pixels' bits, and keeps the others.
+internal inline fn invert(cover: Bits, bits: Bits) -> Bits {
+  claim every line in 0..tile_height {
+    every column in 0..tile_width {
+      has_column(result[line], column)
+        == (has_column(bits[line], column) != has_column(cover[line], column))
+    }
+  }
+
+  var inverted = no_bits
+  for line in 0..tile_height { inverted[line] = bits[line] ^ cover[line] }
+  inverted
+}
+
 // Whether a line's word has this column's bit. It has none outside the tile.
 internal spec fn has_column(word: u64, column: Int) -> Bool {
   opaque
