@@ -88,6 +88,31 @@ test "a new picture and a new temperature wait for the cycle to end" {
   expect display.cycle().length == 9
 }
 
+test "a switch in the middle of a cycle waits for it to end, so black and white don't blink" {
+  var canvas = flat(black)
+  canvas.fill(0, 0, 1, 1, white)
+  var display = Display(sample_panel(), canvas, 25), rows = List<u8>()
+  switched_at = each(1, 2)
+  for at in 0..9 {
+    if at == switched_at { display.set_negative(true) }
+    if at == switched_at + 3 { display.set_negative(false) }
+    display.advance()
+    rows.extend(display.frame.row(0))
+  }
+
+  expect rows == [0x80, 0x80, 0x80, 0x60, 0x60, 0x60, 0x80, 0x80, 0x80]
+}
+
+test "a key that's pressed twice in one cycle changes nothing" {
+  var display = Display(sample_panel(), noise(9, 2, 0), 25)
+  display.advance()
+  before = copy display
+  display.set_negative(not display.is_negative)
+  expect display.is_negative and not display.shows_negative
+  display.set_negative(not display.is_negative)
+  expect display == before
+}
+
 test "drawing on a canvas after it's shown changes nothing" {
   var display = Display(sample_panel(), flat(black), 25), canvas = flat(white)
   display.show(canvas)
@@ -105,12 +130,18 @@ test "a canvas of another size is refused" {
 
 type Celsius = Int where -5 <= it <= 55
 type FrameCount = Int where 1 <= it <= 12
-type Step = show(seed: u8) | show_shaded(seed: u8) | set_temperature(Celsius) | frames(FrameCount)
+
+type Step =
+  | show(seed: u8)
+  | show_shaded(seed: u8)
+  | set_temperature(Celsius)
+  | set_negative(Bool)
+  | frames(FrameCount)
 
 // The model writes out a whole cycle whenever it has run out of frames.
 test "a display matches a queue of whole cycles" (steps: List<Step>) {
   panel = sample_panel()
-  var latest = noise(9, 2, 0), celsius = 10, queue = List<List<List<u8>>>()
+  var latest = noise(9, 2, 0), celsius = 10, is_negative = false, queue = List<List<List<u8>>>()
   var display = Display(panel, latest, celsius)
   for step in steps {
     match step {
@@ -126,10 +157,17 @@ test "a display matches a queue of whole cycles" (steps: List<Step>) {
         celsius = now
         display.set_temperature(now)
       }
+      :set_negative(now) => {
+        is_negative = now
+        display.set_negative(now)
+      }
       :frames(count) => for _ in 0..count {
         if queue.is_empty() {
           cycle = panel.cycle_at(celsius)
-          queue = List.filled_by(cycle.length, at => PlainCanvas.of(latest).frame_rows(cycle, at))
+          queue = List.filled_by(
+            cycle.length,
+            at => PlainCanvas.of(latest).frame_rows(cycle, at, is_negative),
+          )
         }
 
         display.advance()
