@@ -19,11 +19,19 @@ fn one_pixel(gray: Gray) -> Canvas {
 }
 
 // Watches a pixel of every gray for a whole cycle, and returns the worst percent flicker.
-fn measured_flicker(panel: Panel, celsius: Int) -> F64 {
+fn measured_flicker(panel: Panel, celsius: Int, is_negative: Bool = false) -> F64 {
   var ramp = Canvas(256, 1)
   for gray in 0..256 { ramp.fill(gray, 0, 1, 1, u8(gray)) }
 
   var display = Display(panel, ramp, celsius), simulator = Simulator.settled(panel, ramp, celsius)
+  if is_negative {
+    // There's no settled preview of a negative, so this waits for the crystals. It starts from a
+    // dark panel, since a white pixel that was still fading would be counted as flickering.
+    simulator = Simulator(panel, 256, 1, celsius)
+    display.set_negative(true)
+    simulator.run(edit display, 15 * panel.response_at(celsius) / panel.frame_time)
+  }
+
   var dimmest = [1.0; 256], brightest = [0.0; 256], worst = 0.0
   for _ in 0..display.cycle().length {
     simulator.run(edit display, 1)
@@ -97,6 +105,12 @@ test "no gray is seen to flicker past the limit, and with one more frame some gr
   looser = Panel(8ms, panel.flicker(length + 1, celsius), table)
   expect looser.cycle_at(celsius).length == length + 1
   expect measured_flicker(looser, celsius) > limit
+}
+
+test "the negative flickers just as much as is reported" {
+  (panel, celsius) = (sample_panel(), each(-7, 12, 25, 45))
+  reported = panel.flicker(panel.cycle_at(celsius).length, celsius)
+  expect measured_flicker(panel, celsius, is_negative: true).is_near(reported, 1e-9)
 }
 
 test "neighbors hide each other's flicker, in every cycle" {
