@@ -18,6 +18,7 @@ fn main() {
 
   var display = Display(panel, canvas, -50)
   time("a frame of the longest cycle", _ => display.advance())
+  time_negative("the same, in the negative", display)
   time("show", _ => display.show(canvas))
   time("set_temperature", round => display.set_temperature(-50 + round % 50))
 
@@ -30,7 +31,15 @@ fn main() {
   time("a shaded fill of the screen", round => canvas.shade(0, 0, width, height, u8.wrap(round)))
   display = Display(panel, canvas, -50)
   time("a frame that's all shaded", _ => display.advance())
+  time_negative("the same, in the negative", display)
   time("two changes of cycle, all shaded", _ => wobble(edit display))
+}
+
+fn time_negative(name: Str, display: Display) {
+  var switched = copy display
+  switched.set_negative(true)
+  while not switched.shows_negative { switched.advance() }
+  time(name, _ => switched.advance())
 }
 
 // Goes through a short cycle and then the longest one.
