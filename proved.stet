@@ -10,7 +10,7 @@ import ./src/frame { Frame }
 import ./src/texture { frames_at, row_total, square_has_nearest_total, square_total }
 
 // What a caller can do between two frames.
-pub type Change = show(Canvas) | set_temperature(Int)
+pub type Change = show(Canvas) | set_temperature(Int) | set_negative(Bool)
 
 // Returns the frames of a display's next cycle. After frame n, it makes the changes in changes[n].
 pub fn run_cycle(edit display: Display, changes: [List<Change>]) -> List<Frame> {
@@ -21,10 +21,17 @@ pub fn run_cycle(edit display: Display, changes: [List<Change>]) -> List<Frame> 
     frame.width == display.picture.width and frame.height == display.picture.height
   }
 
-  // Each pixel is on for exactly the frames that it's assigned.
+  // The whole cycle follows the switch as it was at the start. In the negative, each pixel is on in
+  // exactly the frames in which it would otherwise be off.
+  claim display.shows_negative == old display.is_negative
+  claim every number, frame in result {
+    follows(frame, display.picture, display.cycle(), number, display.shows_negative)
+  }
+
+  // Each pixel is on for exactly the frames that it's assigned, or in the negative for the others.
   claim every y in 0..display.picture.height {
     every x in 0..display.picture.width {
-      result.count(frame => is_lit(frame, x, y)) == assigned(display, x, y)
+      result.count(frame => is_lit(frame, x, y)) == lit_frames(display, x, y)
     }
   } by {
     lit_frames_add_up(result, display, x, y)
@@ -35,7 +42,7 @@ pub fn run_cycle(edit display: Display, changes: [List<Change>]) -> List<Frame> 
     every left in 0..display.picture.width - 15 {
       if is_one_shade(display.picture, left, top) {
         display.cycle()
-          .is_nearest_total(display.picture.pixel(left, top), lit_total(result, left, top))
+          .is_nearest_total(shown_gray(display, left, top), lit_total(result, left, top))
       }
     }
   } by {
@@ -47,16 +54,18 @@ pub fn run_cycle(edit display: Display, changes: [List<Change>]) -> List<Frame> 
   claim every y in 0..display.picture.height {
     every x in 0..display.picture.width {
       display.picture.is_shaded(x, y) or every number, frame in result {
-        is_lit(frame, x, y) == display.cycle().is_on(display.picture.pixel(x, y), x, y, number)
+        is_lit(frame, x, y)
+          == (display.cycle().is_on(display.picture.pixel(x, y), x, y, number)
+            != display.shows_negative)
       }
     }
   }
 
-  // Black and white never blink.
+  // Black and white never blink, whenever the negative is switched.
   claim every y in 0..display.picture.height {
     every x in 0..display.picture.width {
       every frame in result {
-        display.picture.pixel(x, y) != if is_lit(frame, x, y) { black } else { white }
+        shown_gray(display, x, y) != if is_lit(frame, x, y) { black } else { white }
       }
     }
   }
@@ -93,13 +102,21 @@ pub fn run_cycle(edit display: Display, changes: [List<Change>]) -> List<Frame> 
   var frames = List<Frame>()
   loop {
     invariant frames.size == display.position
+    invariant (old display.is_negative)
+      == if frames.is_empty() { display.is_negative } else { display.shows_negative }
     invariant every number, frame in frames {
-      follows(frame, display.picture, display.cycle(), number)
+      follows(frame, display.picture, display.cycle(), number, display.shows_negative)
     }
 
     display.advance()
     frames.push(display.frame)
-    prove follows(display.frame, display.picture, display.cycle(), frames.size - 1)
+    prove follows(
+      display.frame,
+      display.picture,
+      display.cycle(),
+      frames.size - 1,
+      display.shows_negative,
+    )
     if changes.get(frames.size - 1) is some(due) { apply(edit display, due) }
     if display.position == 0 { return frames }
   }
@@ -118,6 +135,26 @@ spec fn assigned(display: Display, x: Size, y: Size) -> Int {
     display.cycle().shaded_frames_on(display.picture.pixel(x, y), x, y)
   } else {
     display.cycle().frames_on(display.picture.pixel(x, y))
+  }
+}
+
+spec fn lit_frames(display: Display, x: Size, y: Size) -> Int {
+  require x < display.picture.width, y < display.picture.height
+
+  if display.shows_negative {
+    display.cycle().length - assigned(display, x, y)
+  } else {
+    assigned(display, x, y)
+  }
+}
+
+spec fn shown_gray(display: Display, x: Size, y: Size) -> Gray {
+  require x < display.picture.width, y < display.picture.height
+
+  if display.shows_negative {
+    white - display.picture.pixel(x, y)
+  } else {
+    display.picture.pixel(x, y)
   }
 }
 
@@ -147,6 +184,7 @@ spec fn blinks(display: Display, x: Size, y: Size) -> Bool {
 }
 
 // Whether the first pixel is ever on without the second, or the reverse if it has fewer frames.
+// The negative reverses it again.
 spec fn is_out_of_step(
   frames: [Frame],
   display: Display,
@@ -158,14 +196,23 @@ spec fn is_out_of_step(
   require x <= near_x < display.picture.width, y <= near_y < display.picture.height
 
   has_fewer = assigned(display, x, y) < assigned(display, near_x, near_y)
+  is_reversed = has_fewer != display.shows_negative
   any frame in frames {
-    is_lit(frame, x, y) != has_fewer and is_lit(frame, near_x, near_y) == has_fewer
+    is_lit(frame, x, y) != is_reversed and is_lit(frame, near_x, near_y) == is_reversed
   }
 }
 
-spec fn follows(frame: Frame, picture: Canvas, cycle: Cycle, number: Size) -> Bool {
+spec fn follows(
+  frame: Frame,
+  picture: Canvas,
+  cycle: Cycle,
+  number: Size,
+  is_negative: Bool,
+) -> Bool {
   frame.width == picture.width and frame.height == picture.height and every y in 0..picture.height {
-    every x in 0..picture.width { is_lit(frame, x, y) == picture.is_on(cycle, x, y, number) }
+    every x in 0..picture.width {
+      is_lit(frame, x, y) == (picture.is_on(cycle, x, y, number) != is_negative)
+    }
   }
 }
 
@@ -173,14 +220,16 @@ proof fn lit_frames_add_up(frames: [Frame], display: Display, x: Size, y: Size) 
   require frames.size == display.cycle().length
   require x < display.picture.width, y < display.picture.height
   require every number, frame in frames {
-    is_lit(frame, x, y) == display.picture.is_on(display.cycle(), x, y, number)
+    is_lit(frame, x, y)
+      == (display.picture.is_on(display.cycle(), x, y, number) != display.shows_negative)
   }
 
-  claim frames.count(frame => is_lit(frame, x, y)) == assigned(display, x, y)
+  claim frames.count(frame => is_lit(frame, x, y)) == lit_frames(display, x, y)
 
   prove every n in 0..frames.size + 1 {
+    usual = range_list(0, n).count(number => display.picture.is_on(display.cycle(), x, y, number))
     frames[..n].count(frame => is_lit(frame, x, y))
-      == range_list(0, n).count(number => display.picture.is_on(display.cycle(), x, y, number))
+      == if display.shows_negative { n - usual } else { usual }
   }
 
   is_on_for_exactly_its_frames(display.cycle(), display.picture.pixel(x, y), x, y)
@@ -191,32 +240,90 @@ proof fn lit_square_adds_up(frames: [Frame], display: Display, left: Size, top: 
   require is_one_shade(display.picture, left, top)
   require every y in 0..display.picture.height {
     every x in 0..display.picture.width {
-      frames.count(frame => is_lit(frame, x, y)) == assigned(display, x, y)
+      frames.count(frame => is_lit(frame, x, y)) == lit_frames(display, x, y)
     }
   }
 
   claim display.cycle()
-    .is_nearest_total(display.picture.pixel(left, top), lit_total(frames, left, top))
+    .is_nearest_total(shown_gray(display, left, top), lit_total(frames, left, top))
 
   spec share = Int(display.picture.pixel(left, top)) * display.cycle().length
-  prove every y in top..top + 16 { lit_in_row(frames, left, y) == row_total(share, left, y) } by {
-    prove every x in left..left + 16 {
+  if display.shows_negative {
+    negative_square_adds_up(frames, display.cycle().length, share, left, top)
+  } else {
+    usual_square_adds_up(frames, share, left, top)
+  }
+
+  square_has_nearest_total(share, left, top)
+}
+
+proof fn usual_square_adds_up(frames: [Frame], share: Int, left: Size, top: Size) {
+  require every y in top..top + 16 {
+    every x in left..left + 16 {
       frames.count(frame => is_lit(frame, x, y)) == frames_at(share, x, y)
     }
   }
 
-  prove lit_total(frames, left, top) == square_total(share, left, top)
-  square_has_nearest_total(share, left, top)
+  claim lit_total(frames, left, top) == square_total(share, left, top)
+
+  prove every y in top..top + 16 { lit_in_row(frames, left, y) == row_total(share, left, y) }
+}
+
+proof fn negative_square_adds_up(frames: [Frame], length: Int, share: Int, left: Size, top: Size) {
+  require every y in top..top + 16 {
+    every x in left..left + 16 {
+      frames.count(frame => is_lit(frame, x, y)) == length - frames_at(share, x, y)
+    }
+  }
+
+  claim lit_total(frames, left, top) == 256 * length - square_total(share, left, top)
+
+  prove every y in top..top + 16 {
+    lit_in_row(frames, left, y) == 16 * length - row_total(share, left, y)
+  } by {
+    rests_add_up(
+      left,
+      16,
+      length,
+      x => frames_at(share, x, y),
+      x => frames.count(frame => is_lit(frame, x, y)),
+    )
+  }
+
+  rests_add_up(
+    top,
+    16,
+    16 * length,
+    y => row_total(share, left, y),
+    y => lit_in_row(frames, left, y),
+  )
+}
+
+// If each part leaves a rest of the same whole, the rests add up to what the parts leave in all.
+proof fn rests_add_up(
+  start: Int,
+  count: Int,
+  whole: Int,
+  part_at: fn(Int) -> Int,
+  rest_at: fn(Int) -> Int,
+) {
+  require count >= 0, every at in start..start + count { rest_at(at) == whole - part_at(at) }
+  claim range_list(start, start + count).sum(rest_at)
+    == count * whole - range_list(start, start + count).sum(part_at)
+
+  if count > 0 { rests_add_up(start, count - 1, whole, part_at, rest_at) }
 }
 
 fn apply(edit display: Display, changes: [Change]) {
   claim display.position == old display.position and display.cycle() == (old display).cycle()
   claim identical(display.picture, old display.picture)
+  claim display.shows_negative == old display.shows_negative
 
   for change in changes {
     match change {
       :show(canvas) => display.show(canvas) catch _ {}  // The rules also hold after a refusal.
       :set_temperature(celsius) => display.set_temperature(celsius)
+      :set_negative(is_negative) => display.set_negative(is_negative)
     }
   }
 }

@@ -135,6 +135,15 @@ internal simd fn Masks.render(
 
       proof mask_lights_tile(self, canvas, number, across, down)
       if is_negative { bits = invert(canvas.tile_cover(across, down), bits) }
+      prove every y in down * tile_height..(down + 1) * tile_height {
+        every x in across * tile_width..(across + 1) * tile_width {
+          has_column(bits[y % tile_height], x % tile_width)
+            == is_lit(canvas, @cycle, number, is_negative, x, y)
+        }
+      } by {
+        negative_is_opposite(canvas, @cycle, number, x, y)
+      }
+
       frame.store_tile(across, down, bits)
       proof ranks_add(@cycle, across * tile_width, down * tile_height, number, tile_width, 0)
       rank = add_ranks(rank, step_right, length)

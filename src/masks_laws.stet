@@ -79,3 +79,10 @@ proof fn shaded_mask_lights_tile(
     )
   }
 }
+
+proof fn negative_is_opposite(canvas: Canvas, cycle: Cycle, number: Size, x: Int, y: Int) {
+  claim is_lit(canvas, cycle, number, is_negative: true, x, y)
+    == (0 <= x < canvas.width
+      and 0 <= y < canvas.height
+      and not is_lit(canvas, cycle, number, is_negative: false, x, y))
+}
