@@ -33,8 +33,8 @@ fn main() {
 | Type | What it's for |
 |-|-|
 | `Panel` | The frame time, the flicker limit in percent, and 10%-to-90% response times by temperature. `cycle_at(celsius)` says which cycle it would choose, and `flicker(length, celsius)` why. |
-| `Canvas` | `clear`, `fill`, `shade`, `line`, `text`, `gray_at` and `is_shaded_at`. Grays run from 0 (black, always off) to 255 (white, always on). If your panel's pixels are dark when they're on, invert the bytes that you send. |
-| `Display` | `advance()` makes the next `frame`. `show(canvas)` and `set_temperature(celsius)` take effect when the cycle ends. |
+| `Canvas` | `clear`, `fill`, `shade`, `line`, `text`, `gray_at` and `is_shaded_at`. Grays run from 0 (black, always off) to 255 (white, always on). If your panel's pixels are dark when they're on, switch on the display's [negative](#the-negative). |
+| `Display` | `advance()` makes the next `frame`. `show(canvas)`, `set_temperature(celsius)` and `set_negative(is_negative)` take effect when the cycle ends. |
 | `Frame` | `row(y)` has eight pixels in each byte, with the leftmost in the highest bit. |
 | `Cycle` | Its `length`, and the number of frames that a pixel is assigned: `frames_on(gray)` if it's plain, and `shaded_frames_on(gray, x, y)` if it's shaded. |
 | `Simulator` | `settled` previews a still picture. To watch one change, start from `Simulator(panel, width, height, celsius)` and `drive` it with frames. Read it with `brightness_at` or `to_pgm`. |
@@ -57,15 +57,24 @@ What shading costs, on the same core:
 - After the cycle's length changes, and on a new display, the first frame that has any shading also writes the shaded masks. That took about 2 µs for each frame in the cycle, so 0.5 ms at most, on a screen of any size.
 - It takes one of each pixel's nine bits, and 255 KB of the masks. That memory is set aside whether you shade or not, so that showing a picture never allocates. Keeping track of that bit makes a picture with no shading up to about 15% slower to draw, show and make frames of.
 
+## The negative
+`display.set_negative(true)` swaps black and white, with no redrawing, and `set_negative(false)` swaps them back. In the negative, a pixel is on exactly when it would otherwise be off, plain or shaded, so a gray g shows as 255 − g. A new display has it off, and it stays as you set it through new pictures and temperatures.
+
+You can switch it at any time. Like any change, it shows from the start of the next cycle, which on a cold panel can be up to 255 frames away. `is_negative` is the switch as you last set it, and `shows_negative` says whether the present frame is a negative. So a key can call `display.set_negative(not display.is_negative)`.
+
+Only the frames change. The canvas, `display.picture`, the cycle and its numbers, the flicker and `Simulator.settled` stay as they were. To preview a negative, `drive` a simulator with the display's frames. A frame in the negative took about 5% longer to make at 320 by 240, and about 10% longer at 3840 by 2160.
+
+**If your panel's pixels are dark when they're on,** switch the negative on before the first `advance`, in place of inverting the bytes by hand. The panel then shows the picture as you drew it, and switching it off gives the negative. The simulator always takes a pixel that's on to be white, so use `Simulator.settled` to preview the picture as drawn. A row's spare bits are 0 either way, and so is the whole frame until the first `advance`.
+
 ## What's proved
 Of the bytes that `Frame.row` gives you after `advance`, at every size:
-- Each pixel's bit is what `Cycle.is_on` says for its gray, its place and that frame of the cycle, or `Cycle.is_shaded_on` if it's shaded. So shading never changes a plain pixel. A row's spare bits are 0. Before the first `advance`, every bit is 0.
-- Over a cycle, a pixel is on for exactly its assigned number of frames. For a plain pixel, that's the number that comes nearest to its gray. For a shaded one, it's its gray's exact share rounded down or up, and at one place a brighter gray never gets fewer.
-- Every 16 by 16 square of one shaded gray, at any position, has the total of lit frames that comes nearest to that gray. No two grays have the same total, in any cycle.
-- Black is never on, and white is never off, plain or shaded.
-- Two blinking pixels, side by side or one above the other, differ in at least one frame of the cycle, whether both, one or neither is shaded.
+- Each pixel's bit is what `Cycle.is_on` says for its gray, its place and that frame of the cycle, or `Cycle.is_shaded_on` if it's shaded. So shading never changes a plain pixel. In the negative, each pixel's bit is the opposite. A row's spare bits are 0 either way. Before the first `advance`, every bit is 0.
+- Over a cycle, a pixel is on for exactly its assigned number of frames, or in the negative for all the others. A plain pixel is assigned the number that comes nearest to its gray. A shaded one is assigned its gray's exact share rounded down or up, and at one place a brighter gray never gets fewer.
+- Every 16 by 16 square of one shaded gray, at any position, has the total of lit frames that comes nearest to that gray, or in the negative to 255 minus it. No two grays have the same total, in any cycle.
+- Black is never on, and white is never off, plain or shaded. In the negative, black is never off, and white is never on.
+- Two blinking pixels, side by side or one above the other, differ in at least one frame of the cycle, whether both, one or neither is shaded, and in the negative too.
 
-proved.stet states the last four, for a cycle with any calls of `show` and `set_temperature` between its frames.
+proved.stet states the last four, for a cycle with any calls of `show`, `set_temperature` and `set_negative` between its frames.
 
 Of drawing, at any coordinates:
 - A new canvas is black and plain. `clear`, `fill`, `shade`, `line` and `text` give every pixel of their shape that's on the canvas their gray, and change no other. `shade` makes those pixels shaded, and the others make them plain.
@@ -76,9 +85,10 @@ Of the panel and the display:
 - A panel is accepted exactly when its frame time and response times are above zero, its limit is from 0 to 100, and its table has a row and no two that disagree. It keeps the frame time, the limit and the rows that you gave it.
 - The response time is your table's at a row's temperature, the nearest row's beyond the table, and never outside two neighboring rows' times in between. There it's the curve's formula for those two rows, worked out in floating point and rounded to the nearest microsecond that's within their times. How close that comes to the true curve is only tested.
 - The chosen cycle is within the flicker limit, as `Panel.flicker` works it out from that frame time and response time, and no longer one of up to 255 frames is. That's the flicker of a still picture in an unchanging cycle, and that the formula measures it is only tested.
-- Only `advance` changes what a display shows, and its picture and cycle never change in the middle of a cycle. Each cycle starts with the last picture that it accepted, shading and all, and the cycle for the last temperature that it was given.
+- Only `advance` changes what a display shows, and its picture, its cycle and whether it shows the negative never change in the middle of a cycle. Each cycle starts with the last picture that it accepted, shading and all, the cycle for the last temperature that it was given, and the switch as it was last set.
+- A new display has its negative off. Only `set_negative` moves the switch, and it changes nothing else.
 
-Drawing, `show`, `set_temperature` and `advance` never panic and always end. They never allocate either, which the compiler checks for this package's own native build.
+Drawing, `show`, `set_temperature`, `set_negative` and `advance` never panic and always end. They never allocate either, which the compiler checks for this package's own native build.
 
 ## What's only tested
 - That a flat plain gray is spread evenly, for every cycle, gray and frame:
@@ -94,7 +104,7 @@ Drawing, `show`, `set_temperature` and `advance` never panic and always end. The
 - That diagonal neighbors are out of step, plain or shaded, in cycles of four frames or more.
 - That the response time is within a microsecond of the true curve, or one part in a billion if that's more. It's compared with a curve that's worked out in big integers, for generated rows and for the most extreme ones.
 - The font. Every character is drawn and compared with a specimen in src/font.tests, so a glyph that's redrawn has to change there too.
-- The simulator, and the formula in `Panel.flicker`, which is compared with a case worked by hand and with the flicker that's measured on the simulator. Nothing has been tried on a real panel.
+- The simulator, and the formula in `Panel.flicker`, which is compared with a case worked by hand and with the flicker that's measured on the simulator, in the negative too. Nothing has been tried on a real panel.
 - Which reason is given when a panel is refused, and which size when a picture is.
 
 ## What's checked at run time
