@@ -62,7 +62,7 @@ What shading costs, on the same core:
 
 You can switch it at any time. Like any change, it shows from the start of the next cycle, which on a cold panel can be up to 255 frames away. `is_negative` is the switch as you last set it, and `shows_negative` says whether the present frame is a negative. So a key can call `display.set_negative(not display.is_negative)`.
 
-Only the frames change. The canvas, `display.picture`, the cycle and its numbers, the flicker and `Simulator.settled` stay as they were. To preview a negative, `drive` a simulator with the display's frames. A frame in the negative took about 5% longer to make at 320 by 240, and about 10% longer at 3840 by 2160.
+Only the frames change. The canvas, `display.picture`, the cycle and its numbers, the flicker and `Simulator.settled` stay as they were. To preview a negative, `drive` a simulator with the display's frames. A frame in the negative takes up to about 10% longer to make.
 
 **If your panel's pixels are dark when they're on,** switch the negative on before the first `advance`, in place of inverting the bytes by hand. The panel then shows the picture as you drew it, and switching it off gives the negative. The simulator always takes a pixel that's on to be white, so use `Simulator.settled` to preview the picture as drawn. A row's spare bits are 0 either way, and so is the whole frame until the first `advance`.
 
