@@ -67,25 +67,31 @@ Only the frames change. The canvas, `display.picture`, the cycle and its numbers
 **If your panel's pixels are dark when they're on,** switch the negative on before the first `advance`, in place of inverting the bytes by hand. The panel then shows the picture as you drew it, and switching it off gives the negative. The simulator always takes a pixel that's on to be white, so use `Simulator.settled` to preview the picture as drawn. A row's spare bits are 0 either way, and so is the whole frame until the first `advance`.
 
 ## What's proved
-Of the bytes that `Frame.row` gives you after `advance`, at every size:
-- Each pixel's bit is what `Cycle.is_on` says for its gray, its place and that frame of the cycle, or `Cycle.is_shaded_on` if it's shaded. So shading never changes a plain pixel. In the negative, each pixel's bit is the opposite. A row's spare bits are 0 either way. Before the first `advance`, every bit is 0.
-- Over a cycle, a pixel is on for exactly its assigned number of frames, or in the negative for all the others. A plain pixel is assigned the number that comes nearest to its gray. A shaded one is assigned its gray's exact share rounded down or up, and at one place a brighter gray never gets fewer.
-- Every 16 by 16 square of one shaded gray, at any position, has the total of lit frames that comes nearest to that gray, or in the negative to 255 minus it. No two grays have the same total, in any cycle.
+Of the bytes that `Frame.row` gives you, at every size, and whatever calls of `show`, `set_temperature` and `set_negative` come between frames:
+- Each pixel's bit is what `Cycle.is_on` says for its gray, its place and that frame of the cycle, or `Cycle.is_shaded_on` if it's shaded. So shading never changes a plain pixel. In the negative, each pixel's bit is the opposite.
+- A row's spare bits are always 0. Before the first `advance`, so is every other bit.
+- Over a cycle, a pixel is on for exactly its assigned number of frames, or in the negative for all the others. In a cycle of n frames, a gray g's share is g × n / 255. A plain pixel is assigned the whole number that's nearest to that. A shaded one is assigned it rounded down or up, and at one place a brighter gray never gets fewer frames.
+- In every 16 by 16 square of one shaded gray, at any position, the pixels' lit frames add up to the whole number that's nearest to 256 times the gray's share. In the negative, it's the share of 255 − g. No two grays have the same total, in any cycle.
 - Black is never on, and white is never off, plain or shaded. In the negative, black is never off, and white is never on.
-- Two blinking pixels, side by side or one above the other, differ in at least one frame of the cycle, whether both, one or neither is shaded, and in the negative too.
+- Two blinking pixels, side by side or one above the other, differ in at least one frame of the cycle, plain or shaded, and in the negative too. That this hides their flicker is only tested.
 
-proved.stet states the last four, for a cycle with any calls of `show`, `set_temperature` and `set_negative` between its frames.
+The claims about a whole cycle are in proved.stet.
 
 Of drawing, at any coordinates:
-- A new canvas is black and plain. `clear`, `fill`, `shade`, `line` and `text` give every pixel of their shape that's on the canvas their gray, and change no other. `shade` makes those pixels shaded, and the others make them plain.
+- A new canvas is black and plain. `clear`, `fill`, `shade`, `line` and `text` set each pixel of their shape that's on the canvas to the gray that you give, and change no other. `shade` makes those pixels shaded, and the others make them plain.
 - A line's shape is the nearest pixel in each column, or in each row if it's steep. It includes both ends, stays between them, and is the same from either one.
-- A text's shape is the glyph that the font has for each character, in that character's cell. The minus sign (U+2212) has the hyphen's glyph, and Greek mu (U+03BC) has the micro sign's. A carriage return draws nothing and takes no room. What the glyphs look like is only tested.
+- A text's shape is one glyph for each character, in that character's cell. The minus sign (U+2212) has the hyphen's glyph, and Greek mu (U+03BC) has the micro sign's. A carriage return draws nothing and takes no room. That each glyph looks like its character is only tested.
 
-Of the panel and the display:
-- A panel is accepted exactly when its frame time and response times are above zero, its limit is from 0 to 100, and its table has a row and no two that disagree. It keeps the frame time, the limit and the rows that you gave it.
-- The response time is your table's at a row's temperature, the nearest row's beyond the table, and never outside two neighboring rows' times in between. There it's the curve's formula for those two rows, worked out in floating point and rounded to the nearest microsecond that's within their times. How close that comes to the true curve is only tested.
-- The chosen cycle is within the flicker limit, as `Panel.flicker` works it out from that frame time and response time, and no longer one of up to 255 frames is. That's the flicker of a still picture in an unchanging cycle, and that the formula measures it is only tested.
-- Only `advance` changes what a display shows, and its picture, its cycle and whether it shows the negative never change in the middle of a cycle. Each cycle starts with the last picture that it accepted, shading and all, the cycle for the last temperature that it was given, and the switch as it was last set.
+Of the panel:
+- A panel is accepted exactly when its frame time and response times are above zero, its limit is from 0 to 100, and its table has at least one row and no two different times for one temperature. It keeps the frame time, the limit and the rows that you gave it.
+- At a row's temperature, the response time is that row's. Beyond the table, it's the nearest row's.
+- Between two neighboring rows, the response time is never outside their times. It comes from the curve's formula, worked out in floating point and rounded to a microsecond. How close that comes to the true curve is only tested.
+- The chosen cycle is the longest one, of up to 255 frames, for which `Panel.flicker` is within your limit. `Panel.flicker` is a formula that uses your frame time and the response time, and that it gives the true flicker is only tested. It's for a still picture in an unchanging cycle, so a temperature reading that wobbles can still take a pixel past the limit.
+
+Of the display:
+- Only `advance` changes what a display shows. So after `set_temperature`, `display.cycle()` is still the old cycle until the new one's first frame is made.
+- The picture, the cycle and whether the negative shows never change in the middle of a cycle.
+- Each cycle starts with the last picture that `show` accepted, shading and all, the cycle for the last temperature that you gave, and the negative as you last set it.
 - A new display has its negative off. Only `set_negative` moves the switch, and it changes nothing else.
 
 Drawing, `show`, `set_temperature`, `set_negative` and `advance` never panic and always end. They never allocate either, which the compiler checks for this package's own native build.
