@@ -1,3 +1,5 @@
+import ./src/samples { screen_light }
+
 test "a picture goes from a canvas, through a display, to a simulated panel" {
   table = [Row { celsius: -20, response: 2s }, Row { celsius: 25, response: 150ms }]
   sample = Panel(frame_time: 8ms, flicker_limit: 10.0, table: table)
@@ -257,4 +259,38 @@ test "a simulator shows the negative that drives it, and a settled preview doesn
   for one in next_frames(edit screen, 100 * 3) { preview.drive(one) }
   expect mean_brightness(preview).is_near(0.078, 0.01)
   expect mean_brightness(Simulator.settled(demo_panel(), screen.picture, 20)).is_near(0.922, 0.01)
+}
+
+fn one_row_panel(frame_time: Duration, flicker_limit: F64, response: Duration) -> Panel {
+  Panel(frame_time, flicker_limit, [Row { celsius: 0, response }])
+}
+
+fn saved_pixels(preview: Simulator) -> List<u8> {
+  copy preview.to_pgm().last_items(preview.width * preview.height)
+}
+
+test "a preview is saved for an sRGB screen, and its brightness is still a share of the light" {
+  var picture = Canvas(7, 1)
+  for x, gray in [u8(0), 1, 32, 64, 128, 192, 255] { picture.fill(x, 0, 1, 1, gray) }
+  preview = Simulator.settled(one_row_panel(8ms, 1.0, 1000h), picture, 0)
+  expect saved_pixels(preview) == [0, 13, 99, 137, 188, 225, 255]
+  expect (preview.brightness_at(4, 0) else -1.0).is_near(0.502, 0.0005)
+}
+
+test "a warm panel's preview has each blinking pixel's light" {
+  expect saved_pixels(Simulator.settled(demo_panel(), filled(2, 1, 128), 25)) == [183, 192]
+}
+
+test "a shaded gray's preview gives as much light as the panel, warm or cold" {
+  pixels = saved_pixels(Simulator.settled(demo_panel(), shaded(16, 16, 192), each(25, -40)))
+  expect (pixels.map(value => screen_light(F64(value))).sum() / 256.0).is_near(0.753, 0.01)
+}
+
+test "a pixel that's on its way to white is saved for an sRGB screen too" {
+  (response, count, brightness, saved) = each((8s, 1, 0.0022, u8(7)), (80ms, 5, 0.6667, u8(213)))
+  sample = one_row_panel(8ms, 10.0, response)
+  var screen = Display(sample, filled(1, 1, white), 0), preview = Simulator(sample, 1, 1, 0)
+  for one in next_frames(edit screen, count) { preview.drive(one) }
+  expect (preview.brightness_at(0, 0) else -1.0).is_near(brightness, 0.00005)
+  expect saved_pixels(preview) == [saved]
 }

@@ -1,4 +1,4 @@
-// Values that several modules' tests start from.
+// Values and helpers that several modules' tests share.
 import random
 import ./canvas { Canvas }
 import ./panel { Panel, Row }
@@ -36,4 +36,10 @@ pub fn shaded_noise(width: Size, height: Size, seed: Int, percent: Int) -> Canva
   }
 
   canvas
+}
+
+// Returns the share of white's light that an sRGB screen gives for a value from 0 to 255.
+pub fn screen_light(value: F64) -> F64 {
+  signal = value / 255.0
+  if signal <= 0.04045 { signal / 12.92 } else { ((signal + 0.055) / 1.055).pow(2.4) }
 }
