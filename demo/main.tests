@@ -1,4 +1,5 @@
 import system { FakeDisk, FakeLog, FakeStdout }
+import ../src/samples { screen_light }
 
 with Fs, Disk, FileInfo, FileControl = FakeDisk.new()
 
@@ -16,12 +17,12 @@ test "the demo saves a preview for each temperature" {
   expect Fs.files["previews/at_-20.pgm"].size == "P5\n320 200\n255\n".size + 320 * 200
 }
 
-// Returns the mean gray of a patch of the warmest preview.
+// Returns the gray that has the mean light of a patch of the warmest preview, on a screen.
 fn warm_gray(x: Int, y: Int, across: Size, down: Size) -> F64 {
   pixels = Fs.files["previews/at_20.pgm"].last_items(width * height)
   patch =
-    List.filled_by(across * down, at => Int(pixels[(y + at / across) * width + x + at % across]))
-  F64(patch.sum()) / F64(patch.size)
+    List.filled_by(across * down, at => F64(pixels[(y + at / across) * width + x + at % across]))
+  255.0 * patch.map(screen_light).sum() / F64(patch.size)
 }
 
 test "on a warm panel, each ice layer and each part of the ramp has its own gray" {

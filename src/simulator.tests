@@ -1,7 +1,7 @@
 import ./cycle { black, max_length, white }
 import ./panel { Row }
 import ./plain { PlainCanvas }
-import ./samples { noise, sample_panel, table }
+import ./samples { noise, sample_panel, screen_light, shaded_noise, table }
 
 fn Simulator.at(self, x: Int, y: Int = 0) -> F64 { @brightness_at(x, y) else panic("it's inside") }
 
@@ -148,6 +148,47 @@ test "a picture file shows every pixel's gray, on a panel that's too slow to fli
   canvas = noise(75, 9, 3)
   expect Simulator.settled(panel, canvas, 0).to_pgm()
     == concat(["P5\n75 9\n255\n", PlainCanvas.of(canvas).grays])
+}
+
+// Whether a screen gives each pixel's light, to within half a step of the value that's saved.
+fn Simulator.is_saved_as_seen(self) -> Bool {
+  file = @to_pgm()
+  for at, value in file.last_items(@width * @height) {
+    light = @at(at % @width, at / @width)
+    if not (screen_light(F64(value) - 0.5) <= light <= screen_light(F64(value) + 0.5)) {
+      return false
+    }
+  }
+
+  true
+}
+
+test "a screen shows a picture file as bright as the panel, settled or not" (
+  seed: u8,
+  celsius: i8,
+) {
+  (panel, canvas) = (sample_panel(), shaded_noise(19, 5, seed, 50))
+  expect Simulator.settled(panel, canvas, celsius).is_saved_as_seen()
+
+  var display = Display(panel, canvas, celsius), simulator = Simulator(panel, 19, 5, celsius)
+  for _ in 0..20 {
+    simulator.run(edit display, 1)
+    expect simulator.is_saved_as_seen()
+  }
+}
+
+test "a pixel that slowly turns white is saved as every value in turn, each at its own light" {
+  panel = Panel(1ms, 10.0, [Row { celsius: 0, response: 10s }])
+  var display = Display(panel, one_pixel(white), 0), simulator = Simulator(panel, 1, 1, 0)
+  var values = List<u8>()
+  for _ in 0..30s / 1ms {
+    expect simulator.is_saved_as_seen()
+    values.extend(simulator.to_pgm().last_items(1))
+    simulator.run(edit display, 1)
+  }
+
+  values.dedup()
+  expect values == List.filled_by(256, value => u8(value))
 }
 
 test "a frame of another size is refused, and there's nothing outside the panel" {
