@@ -13,6 +13,7 @@
 10. With the negative off, a plain pixel's bit in each frame is the one that it had before there were shaded fills, whatever is shaded around it.
 11. In the negative, each pixel is on in exactly the frames in which it would otherwise be off, plain or shaded.
 12. A display whose negative is never switched on gives the frames that it did before there was a switch.
+13. A saved preview gives each pixel's light as an sRGB screen reads it, with black as 0 and white as 255.
 
 ## Other rules
 - The negative can be switched at any time, but it waits for the cycle to end, since switching sooner would break rules 1, 2 and 5. The last setting counts, so switching it on and off again within one cycle shows nothing.
@@ -32,7 +33,8 @@
 - Temperatures are whole degrees Celsius. Each degree between two neighboring rows multiplies the response time by the same factor. So with time p at a degrees and q at b degrees, the time at t degrees is p × (q / p)^((t − a) / (b − a)), to within a microsecond, or one part in a billion if that's more. The choice of cycle, the reported flicker and the simulator all use this one time.
 - Beyond the table, the nearest row is used. Above the warmest row, a real panel may then flicker past its limit.
 - The table's rows can be in any order. A table is refused if it's empty, has a time that isn't above zero, or has two different times for one temperature. So is a frame time that isn't above zero, or a flicker limit outside 0 to 100.
-- The simulated crystals close a fixed share of the gap in each frame, and rise as fast as they fall. A gray is a share of the time, with no gamma correction.
+- The simulated crystals close a fixed share of the gap in each frame, and rise as fast as they fall. A gray is a share of the time, and a simulator's brightness is a share of white's light, both with no gamma correction.
+- A brightness b is saved as the whole number that's nearest to 255 × s, where s is 12.92 × b up to b = 0.0031308, and 1.055 × b^(1/2.4) − 0.055 above it.
 - A canvas starts black and plain, and a display's frame is all off until its first `advance`, even if its negative is switched on.
 - A canvas of an absurd size may panic.
 - `show` copies the canvas, replaces any picture that's still waiting, and refuses a canvas of another size.

@@ -37,7 +37,7 @@ fn main() {
 | `Display` | `advance()` makes the next `frame`. `show(canvas)`, `set_temperature(celsius)` and `set_negative(is_negative)` take effect when the cycle ends. |
 | `Frame` | `row(y)` has eight pixels in each byte, with the leftmost in the highest bit. |
 | `Cycle` | Its `length`, and the number of frames that a pixel is assigned: `frames_on(gray)` if it's plain, and `shaded_frames_on(gray, x, y)` if it's shaded. |
-| `Simulator` | `settled` previews a still picture. To watch one change, start from `Simulator(panel, width, height, celsius)` and `drive` it with frames. Read it with `brightness_at` or `to_pgm`. |
+| `Simulator` | `settled` previews a still picture. To watch one change, start from `Simulator(panel, width, height, celsius)` and `drive` it with frames. `brightness_at` gives a pixel's share of white's light. `to_pgm` saves the picture for an sRGB screen, so half of white's light is saved as 188. |
 
 The package uses no clock, file or device, so the timing is yours. NOTES.md says how flicker is measured.
 
@@ -111,6 +111,7 @@ Drawing, `show`, `set_temperature`, `set_negative` and `advance` never panic and
 - That the response time is within a microsecond of the true curve, or one part in a billion if that's more. It's compared with a curve that's worked out in big integers, for generated rows and for the most extreme ones.
 - The font. Every character is drawn and compared with a specimen in src/font.tests, so a glyph that's redrawn has to change there too.
 - The simulator, and the formula in `Panel.flicker`, which is compared with a case worked by hand and with the flicker that's measured on the simulator, in the negative too. Nothing has been tried on a real panel.
+- That a saved preview gives each pixel's light on an sRGB screen, to within half a step, with black as 0 and white as 255.
 - Which reason is given when a panel is refused, and which size when a picture is.
 
 ## What's checked at run time

@@ -1,7 +1,6 @@
 // Previews what a panel shows, by following each pixel's crystals as frames are put on it.
 
 import ./canvas { Canvas }
-import ./cycle { Gray }
 import ./display { Display, WrongSize }
 import ./frame { Frame }
 import ./panel { Panel }
@@ -52,16 +51,17 @@ pub fn Simulator.drive(edit self, frame: Frame) fails WrongSize {
   @follow(frame)
 }
 
-// Returns a brightness from 0 to 1, or none for a pixel that's outside the panel.
+// Returns a share of white's light, from 0 to 1, or none for a pixel that's outside the panel.
 pub fn Simulator.brightness_at(self, x: Int, y: Int) -> F64? {
   if 0 <= x < @width and 0 <= y < @height { @row(y)[x] } else { none }
 }
 
-// Returns what the panel shows now, as the contents of a binary PGM picture file.
+// Returns what the panel shows now, as the contents of a binary PGM picture file for an sRGB
+// screen.
 pub fn Simulator.to_pgm(self) -> List<u8> {
   var file = "P5\n{@width} {@height}\n255\n".into_bytes()
   for y in 0..@height {
-    for brightness in @row(y)[..@width] { file.push(nearest_gray(brightness)) }
+    for brightness in @row(y)[..@width] { file.push(srgb_value(brightness)) }
   }
 
   file
@@ -90,6 +90,13 @@ inline fn approach(brightness: F64, target: F64, step: F64) -> F64 {
 
 fn step_at(panel: Panel, celsius: Int) -> F64 { -(-panel.settling_per_frame(celsius)).expm1() }
 
-fn nearest_gray(brightness: F64) -> Gray {
-  u8((255.0 * brightness).round().to_int(0, 255) else panic("a brightness is from 0 to 1"))
+// Returns the value for which an sRGB screen gives this share of white's light.
+fn srgb_value(brightness: F64) -> u8 {
+  signal = if brightness <= 0.0031308 {
+    12.92 * brightness
+  } else {
+    1.055 * brightness.pow(1.0 / 2.4) - 0.055
+  }
+
+  u8((255.0 * signal).round().to_int(0, 255) else panic("a brightness is from 0 to 1"))
 }

@@ -1,4 +1,4 @@
-import ./cycle { black, max_length, white }
+import ./cycle { Gray, black, max_length, white }
 import ./panel { Row }
 import ./plain { PlainCanvas }
 import ./samples { noise, sample_panel, screen_light, shaded_noise, table }
@@ -146,8 +146,13 @@ test "a picture file has exact black and white, however fast or slow the crystal
 test "a picture file shows every pixel's gray, on a panel that's too slow to flicker" {
   panel = Panel(8ms, 1.0, [Row { celsius: 0, response: 1000h }])
   canvas = noise(75, 9, 3)
-  expect Simulator.settled(panel, canvas, 0).to_pgm()
-    == concat(["P5\n75 9\n255\n", PlainCanvas.of(canvas).grays])
+
+  // A gray's value is the number of steps on the screen whose midpoints its light has passed.
+  midpoints = List.filled_by(255, value => screen_light(F64(value) + 0.5))
+  grays = PlainCanvas.of(canvas).grays
+  values = grays.map(gray => u8(midpoints.count(light => light < F64(gray) / 255.0)))
+
+  expect Simulator.settled(panel, canvas, 0).to_pgm() == concat(["P5\n75 9\n255\n", values])
 }
 
 // Whether a screen gives each pixel's light, to within half a step of the value that's saved.
