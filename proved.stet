@@ -21,8 +21,9 @@ pub fn run_cycle(edit display: Display, changes: [List<Change>]) -> List<Frame> 
     frame.width == display.picture.width and frame.height == display.picture.height
   }
 
-  // The whole cycle follows the switch as it was at the start. In the negative, each pixel is on in
-  // exactly the frames in which it would otherwise be off.
+  // The whole cycle follows the picture and the switch as they were at the start. In the negative,
+  // each pixel is on in exactly the frames in which it would otherwise be off.
+  claim identical(display.picture, (old display).upcoming_picture())
   claim display.shows_negative == old display.is_negative
   claim every number, frame in result {
     follows(frame, display.picture, display.cycle(), number, display.shows_negative)
@@ -102,6 +103,10 @@ pub fn run_cycle(edit display: Display, changes: [List<Change>]) -> List<Frame> 
   var frames = List<Frame>()
   loop {
     invariant frames.size == display.position
+    invariant identical(
+      (old display).upcoming_picture(),
+      if frames.is_empty() { display.upcoming_picture() } else { display.picture },
+    )
     invariant (old display.is_negative)
       == if frames.is_empty() { display.is_negative } else { display.shows_negative }
     invariant every number, frame in frames {
@@ -120,6 +125,59 @@ pub fn run_cycle(edit display: Display, changes: [List<Change>]) -> List<Frame> 
     if changes.get(frames.size - 1) is some(due) { apply(edit display, due) }
     if display.position == 0 { return frames }
   }
+}
+
+// Makes a change at any moment, and returns the frames of the first cycle that starts after it.
+// After frame n, counting from that change, it makes the changes in later[n].
+pub fn cycle_after(edit display: Display, change: Change, later: [List<Change>]) -> List<Frame> {
+  spec running = old display.cycle().length
+
+  claim result.size == display.cycle().length
+  claim every number, frame in result {
+    follows(frame, display.picture, display.cycle(), number, display.shows_negative)
+  }
+
+  // A picture that's left for as many frames as the running cycle has is shown for a whole cycle.
+  claim if change is :show(canvas)
+      and canvas.width == old display.picture.width
+      and canvas.height == old display.picture.height
+      and every n, due in later { n + 1 >= running or leaves_picture(due) } {
+    identical(display.picture, canvas)
+  }
+
+  // So is a setting of the negative.
+  claim if change is :set_negative(is_negative)
+      and every n, due in later { n + 1 >= running or leaves_negative(due) } {
+    display.shows_negative == is_negative
+  }
+
+  make(edit display, change)
+  spec changed = display
+  wait = if display.position == 0 { 0 } else { display.cycle().length - display.position }
+  for made in 0..wait {
+    invariant display.cycle() == changed.cycle()
+    invariant display.position == if made < wait { changed.position + made } else { 0 }
+    invariant if every n, due in later { n >= made or leaves_picture(due) } {
+      identical(display.upcoming_picture(), changed.upcoming_picture())
+    }
+
+    invariant if every n, due in later { n >= made or leaves_negative(due) } {
+      display.is_negative == changed.is_negative
+    }
+
+    display.advance()
+    if later.get(made) is some(due) { apply(edit display, due) }
+  }
+
+  run_cycle(edit display, later[min(wait, later.size)..])
+}
+
+spec fn leaves_picture(changes: [Change]) -> Bool {
+  every change in changes { change is not :show(_) }
+}
+
+spec fn leaves_negative(changes: [Change]) -> Bool {
+  every change in changes { change is not :set_negative(_) }
 }
 
 // Whether a pixel's bit is set, in the row that's sent to the panel.
@@ -318,12 +376,18 @@ fn apply(edit display: Display, changes: [Change]) {
   claim display.position == old display.position and display.cycle() == (old display).cycle()
   claim identical(display.picture, old display.picture)
   claim display.shows_negative == old display.shows_negative
+  claim if leaves_negative(changes) { display.is_negative == old display.is_negative }
+  claim if leaves_picture(changes) {
+    identical(display.upcoming_picture(), (old display).upcoming_picture())
+  }
 
-  for change in changes {
-    match change {
-      :show(canvas) => display.show(canvas) catch _ {}  // The rules also hold after a refusal.
-      :set_temperature(celsius) => display.set_temperature(celsius)
-      :set_negative(is_negative) => display.set_negative(is_negative)
-    }
+  for change in changes { make(edit display, change) }
+}
+
+fn make(edit display: Display, change: Change) {
+  match change {
+    :show(canvas) => display.show(canvas) catch _ {}  // The rules also hold after a refusal.
+    :set_temperature(celsius) => display.set_temperature(celsius)
+    :set_negative(is_negative) => display.set_negative(is_negative)
   }
 }

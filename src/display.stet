@@ -166,6 +166,6 @@ pub fn Display.advance(edit self) {
 }
 
 // The picture that the next cycle will show.
-spec fn Display.upcoming_picture(self) -> Canvas {
+pub spec fn Display.upcoming_picture(self) -> Canvas {
   if @has_next_picture { @next_picture } else { @picture }
 }
