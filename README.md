@@ -34,7 +34,7 @@ fn main() {
 |-|-|
 | `Panel` | The frame time, the flicker limit in percent, and 10%-to-90% response times by temperature. `cycle_at(celsius)` says which cycle it would choose, and `flicker(length, celsius)` why. |
 | `Canvas` | `clear`, `fill`, `shade`, `line`, `text`, `gray_at` and `is_shaded_at`. Grays run from 0 (black, always off) to 255 (white, always on). If your panel's pixels are dark when they're on, switch on the display's [negative](#the-negative). |
-| `Display` | `advance()` makes the next `frame`. `show(canvas)`, `set_temperature(celsius)` and `set_negative(is_negative)` take effect when the cycle ends. |
+| `Display` | `advance()` makes the next `frame`. `show(canvas)`, `set_temperature(celsius)` and `set_negative(is_negative)` take effect when the cycle ends, so [a brief picture](#brief-pictures-and-blinking) may never be shown. |
 | `Frame` | `row(y)` has eight pixels in each byte, with the leftmost in the highest bit. |
 | `Cycle` | Its `length`, and the number of frames that a pixel is assigned: `frames_on(gray)` if it's plain, and `shaded_frames_on(gray, x, y)` if it's shaded. |
 | `Simulator` | `settled` previews a still picture. To watch one change, start from `Simulator(panel, width, height, celsius)` and `drive` it with frames. `brightness_at` gives a pixel's share of white's light. `to_pgm` saves the picture for an sRGB screen, so half of white's light is saved as 188. |
@@ -66,6 +66,30 @@ Only the frames change. The canvas, `display.picture`, the cycle and its numbers
 
 **If your panel's pixels are dark when they're on,** switch the negative on before the first `advance`, in place of inverting the bytes by hand. The panel then shows the picture as you drew it, and switching it off gives the negative. The simulator always takes a pixel that's on to be white, so use `Simulator.settled` to preview the picture as drawn. A row's spare bits are 0 either way, and so is the whole frame until the first `advance`.
 
+## Brief pictures and blinking
+A picture, or a setting of the negative, that's left for as many frames as the running cycle has is shown for at least one whole cycle. **A briefer one may never be shown,** since the next can replace it while it's still waiting. A cold panel's cycle can have up to 255 frames, so no short, fixed time is safe.
+
+To blink a warning at any temperature, read `display.cycle().length` each time that you change the picture, and leave it for at least that many frames:
+
+```stet
+while has_warning() {
+  for picture in [with_warning, without_warning] {
+    display.show(picture)
+
+    // 31 frames of 8 ms make two blinks a second, until the cold makes the cycle longer than that.
+    for _ in 0..max(31, display.cycle().length) {
+      display.set_temperature(read_celsius())
+      display.advance()
+      send_and_wait(display.frame)
+    }
+  }
+}
+```
+
+The same works with `set_negative` in place of `show`. Don't take the length from `panel.cycle_at`, since a longer cycle may still be running after the panel has warmed.
+
+Cold crystals only follow part of such a blink. On the demo's panel at −34 °C, a white warning on black stays in view, and swings between 45% and 55% of white's light. For a deeper and slower blink, also leave each picture for the response time, which is `panel.response_at(celsius) / panel.frame_time` frames.
+
 ## What's proved
 Of the bytes that `Frame.row` gives you, at every size, and whatever calls of `show`, `set_temperature` and `set_negative` come between frames:
 - Each pixel's bit is what `Cycle.is_on` says for its gray, its place and that frame of the cycle, or `Cycle.is_shaded_on` if it's shaded. So shading never changes a plain pixel. In the negative, each pixel's bit is the opposite.
@@ -92,6 +116,7 @@ Of the display:
 - Only `advance` changes what a display shows. So after `set_temperature`, `display.cycle()` is still the old cycle until the new one's first frame is made.
 - The picture, the cycle and whether the negative shows never change in the middle of a cycle.
 - Each cycle starts with the last picture that `show` accepted, shading and all, the cycle for the last temperature that you gave, and the negative as you last set it.
+- A picture that `show` accepts, or a setting of the negative, is shown for the whole of the next cycle if it's left for as many frames as `display.cycle()` had when you gave it. That holds from any moment, and through any changes of temperature.
 - A new display has its negative off. Only `set_negative` moves the switch, and it changes nothing else.
 
 Drawing, `show`, `set_temperature`, `set_negative` and `advance` never panic and always end. They never allocate either, which the compiler checks for this package's own native build.

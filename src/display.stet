@@ -87,7 +87,8 @@ pub fn Display.new(take panel: Panel, take picture: Canvas, celsius: Int) -> Dis
 // Returns the cycle that the frame belongs to.
 pub fn Display.cycle(self) -> Cycle { @masks.cycle }
 
-// Copies the canvas, to show it from the start of the next cycle. It replaces any that's waiting.
+// Copies the canvas, to show it from the start of the next cycle. It replaces any that's waiting,
+// so to be sure that a picture is shown, leave it for `cycle().length` frames.
 pub fn Display.show(edit self, canvas: Canvas) fails WrongSize {
   claim never allocates
   claim never panics
