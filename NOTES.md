@@ -15,6 +15,7 @@
 12. A display whose negative is never switched on gives the frames that it did before there was a switch.
 13. A saved preview gives each pixel's light as an sRGB screen reads it, with black as 0 and white as 255.
 14. A picture, or a setting of the negative, that's left for as many frames as the running cycle has is shown for at least one whole cycle. The running cycle is the one that `Display.cycle` gives when the change is made.
+15. A program can be released if it draws, shows a picture, sets the temperature and the negative, makes frames and reads their rows under `must not panic`.
 
 ## Other rules
 - The negative can be switched at any time, but it waits for the cycle to end, since switching sooner would break rules 1, 2 and 5. The last setting counts, so switching it on and off again within one cycle shows nothing.

@@ -121,6 +121,8 @@ Of the display:
 
 Drawing, `show`, `set_temperature`, `set_negative` and `advance` never panic and always end. They never allocate either, which the compiler checks for this package's own native build.
 
+So you can make those calls, and read each row from 0 up to the frame's height, in a module that's marked `must not panic`. Make the panel, the canvas and the display outside it, since an absurd size may panic, and keep any simulator outside it too. That such a program's release is built is tested by test/must_not_panic.sh.
+
 ## What's only tested
 - That a flat plain gray is spread evenly, for every cycle, gray and frame:
   - A round patch whose share is 5 lit pixels has at least one, and so does a run of one pixel's frames whose share is 2.5. The same goes for dark ones.

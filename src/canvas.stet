@@ -44,6 +44,14 @@ spec fn is_black_beyond(tile: Tile, columns: Int, lines: Int) -> Bool {
   }
 }
 
+// A `proved require` has to use these, and not `tiles_across` or `tiles_down`. If it calls ordinary
+// code, a caller's release only assumes that the code returns, and then refuses `must not panic`.
+spec fn Canvas.has_tile(self, across: Size, down: Size) -> Bool {
+  across < @width.ceil_div(tile_width) and @has_tile_row(down)
+}
+
+spec fn Canvas.has_tile_row(self, down: Size) -> Bool { down < @height.ceil_div(tile_height) }
+
 internal spec fn Canvas.tile(self, across: Int, down: Int) -> Tile {
   require 0 <= across < @tiles_across(), 0 <= down < @tiles_down()
 
@@ -150,7 +158,7 @@ pub fn Canvas.is_shaded_at(self, x: Int, y: Int) -> Bool? {
 }
 
 internal inline fn Canvas.tile_row(self, down: Size) -> [Tile] {
-  proved require down < @tiles_down()
+  proved require @has_tile_row(down)
 
   claim result.size == @tiles_across()
   claim every across, tile in result { identical(tile, @tile(across, down)) }
@@ -159,7 +167,7 @@ internal inline fn Canvas.tile_row(self, down: Size) -> [Tile] {
 }
 
 internal inline fn Canvas.shading_row(self, down: Size) -> [Bits] {
-  proved require down < @tiles_down()
+  proved require @has_tile_row(down)
 
   claim result.size == @tiles_across()
   claim every across, bits in result { bits == @tile_shading(across, down) }
@@ -169,7 +177,7 @@ internal inline fn Canvas.shading_row(self, down: Size) -> [Bits] {
 
 // Returns the pixels of a tile that are on the canvas.
 internal inline fn Canvas.tile_cover(self, across: Size, down: Size) -> Bits {
-  proved require across < @tiles_across(), down < @tiles_down()
+  proved require @has_tile(across, down)
 
   claim every line in 0..tile_height {
     every column in 0..tile_width {
@@ -302,7 +310,7 @@ inline fn Canvas.paint(
   gray: Gray,
   is_shaded: Bool = false,
 ) {
-  proved require across < @tiles_across(), down < @tiles_down()
+  proved require @has_tile(across, down)
   proved require is_within(cover, @width - across * tile_width, @height - down * tile_height)
 
   claim @is_drawn(old self, gray, is_shaded, (x, y) => covers(cover, across, down, x, y))
@@ -348,6 +356,8 @@ internal inline fn Canvas.tiles_across(self) -> Size { @width.ceil_div(tile_widt
 internal inline fn Canvas.tiles_down(self) -> Size { @height.ceil_div(tile_height) }
 
 inline fn Canvas.tile_index(self, across: Size, down: Size) -> Int {
+  proved require @has_tile(across, down)
+
   claim result == cell_index(across, down, @tiles_across())
 
   down * @tiles_across() + across

@@ -100,8 +100,7 @@ inline fn Canvas.plot(edit self, edit stroke: Stroke, x: Size, y: Size, gray: Gr
 
 spec fn Canvas.can_hold(self, stroke: Stroke) -> Bool {
   if not stroke.has_cover { return stroke.cover == no_bits }
-  stroke.across < @tiles_across()
-    and stroke.down < @tiles_down()
+  @has_tile(stroke.across, stroke.down)
     and is_within(
       stroke.cover,
       @width - stroke.across * tile_width,
