@@ -151,3 +151,28 @@ test "the strictest limit allows no blinking, and the loosest allows every gray"
   expect Panel(8ms, 0.0, table).cycle_at(celsius).length == 1
   expect Panel(8ms, 100.0, table).cycle_at(celsius).length == 255
 }
+
+fn length_for(frame_time: Duration, flicker_limit: F64, response: Duration) -> Int {
+  Panel(frame_time, flicker_limit, [Row { celsius: 0, response }]).cycle_at(0).length
+}
+
+test length_for {
+  8ms, 50.0, 80_000us       => 6
+  8ms, 50.0, 79_999us       => 5
+  8ms, 80.0, 40_000us       => 6
+  8ms, 80.0, 39_999us       => 5
+  8ms, 49.999999, 80ms      => 5
+  1us, 0.0, (1 << 60) * 1us => 1
+}
+
+// The longest of these leaves room for a response of 508 frames.
+type FrameMicros = Int where 1 <= it <= (1 << 60) / 508
+
+test "a cycle that flickers exactly 50% or 80% is within that limit" (micros: FrameMicros) {
+  // In half a response time, a pixel falls to a third, and in a whole one to a ninth.
+  for length in 2..=max_length {
+    fading = micros * (length - 1) * 1us
+    expect length_for(micros * 1us, 50.0, fading * 2) == length
+    expect length_for(micros * 1us, 80.0, fading) == length
+  }
+}
