@@ -65,7 +65,7 @@ test "rows may be as far apart as their types allow" {
 }
 
 // The true curve has this many bits after the point, and is found in this many halvings.
-const precision = 96
+const precision = 128
 
 fn fixed_point(time: Duration) -> Nat { Nat.from_u64(u64(time.micros())).shl(precision) }
 
@@ -175,4 +175,37 @@ test "a cycle that flickers exactly 50% or 80% is within that limit" (micros: Fr
     expect length_for(micros * 1us, 50.0, fading * 2) == length
     expect length_for(micros * 1us, 80.0, fading) == length
   }
+}
+
+// Returns the nearest float to the worst gray's flicker, which is worked out in big integers. Its
+// brightest is 9^n times its dimmest, when it fades for n response times.
+fn true_flicker(frame_time: Duration, length: Length, response: Duration) -> F64 {
+  (fading, micros) = (i128(frame_time.micros()) * (length - 1), response.micros())
+  if fading / micros >= 20 { return 100.0 }  // No float is nearer.
+
+  fraction = true_curve((0, 1us), (micros, 9us), Int(fading % micros))
+  brightest = fraction.mul(Nat.from_u64(9).pow(Int(fading / micros))).to_integer()
+  dimmest = fixed_point(1us).to_integer()
+  swing = brightest.sub(dimmest).mul_int(100)
+  swing.divide_to_float(brightest.add(dimmest)) else panic("it's from 0 to 100")
+}
+
+// Whether a cycle is within a limit of its true flicker, and not within one a billionth lower.
+fn is_judged_truly(frame_time: Duration, length: Length, response: Duration) -> Bool {
+  limit = true_flicker(frame_time, length, response)
+  panel = Panel(frame_time, limit, [Row { celsius: 0, response }])
+  chosen = panel.cycle_at(0).length
+  chosen >= length
+    and panel.flicker(chosen, 0) <= limit
+    and (length == 1 or length_for(frame_time, limit * (1.0 - 1e-9), response) < length)
+}
+
+test "any cycle is judged by its true flicker" (frame: Micros, length: Length, response: Micros) {
+  expect is_judged_truly(frame * 1us, length, response * 1us)
+}
+
+test "every cycle is judged by its true flicker, on real panels and on the slowest" {
+  (frame_time, response) =
+    each((8ms, 150ms), (8ms, 8s), (16_667us, 2_443ms), (1us, (1 << 60) * 1us))
+  for length in 1..=max_length { expect is_judged_truly(frame_time, length, response) }
 }
