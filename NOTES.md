@@ -4,7 +4,7 @@
 1. Over a full cycle, each pixel is on for exactly the number of frames that it's assigned. In the negative, it's on for the others.
 2. Pure black and pure white never blink, plain or shaded. In the negative, black is always on and white is always off.
 3. Neighboring pixels of one gray never blink in step, whether both, one or neither is shaded.
-4. The cycle is the longest one that stays within the flicker limit, for the response time that's read from the table.
+4. The cycle is the longest one that stays within the flicker limit, for the response time that's read from the table. A cycle that's exactly at the limit is within it. The chosen cycle's reported flicker is never above the limit, and its true flicker is never over it by more than one part in a billion of it.
 5. A new picture, a new temperature or a switch of the negative takes effect only between cycles, and then all at once. Shading is part of the picture.
 6. Drawing changes the pixels of the shape and no others, however far off the screen it reaches. A text's shape is its glyphs.
 7. The spare bits at the end of a frame's row are 0, in the negative too.
@@ -22,6 +22,7 @@
 - A new display has its negative off. The switch stays as it was set, through new pictures and temperatures.
 - The negative belongs to the display. A canvas, the display's picture, the numbers that a cycle assigns, the choice of cycle, the reported flicker and a settled preview are the same either way. In the negative, the rules below on a gray's lit frames and pixels are about its dark ones, so a gray g shows as 255 − g.
 - The flicker limit is on one pixel's *percent flicker*, (brightest − dimmest) / (brightest + dimmest) over a cycle, for the gray that flickers most, in an unchanging cycle. The eye's own smoothing isn't counted.
+- The reported flicker is rounded down, in about its 14th digit, so a cycle that flickers exactly 50% reports a hair less.
 - The package doesn't wait for a steady temperature, so smoothing the reading is the caller's job. A reading that wobbles can change the cycle every time, and then a pixel can flicker past the limit.
 - The longest cycle is 255 frames, since that already shows each of the 256 grays exactly.
 - If even two frames would flicker too much, the cycle is one frame, and each gray is shown as the nearer of black and white.

@@ -136,6 +136,7 @@ So you can make those calls, and read each row from 0 up to the frame's height, 
 - That neighbors hide each other's flicker. On the simulator, in every cycle, a plain 8 by 8 patch of the gray that flickers most flickers less than an eighth as much as one pixel.
 - That diagonal neighbors are out of step, plain or shaded, in cycles of four frames or more.
 - That the response time is within a microsecond of the true curve, or one part in a billion if that's more. It's compared with a curve that's worked out in big integers, for generated rows and for the most extreme ones.
+- That a cycle that's exactly at your limit is within it, and that none is chosen that's over it by more than one part in a billion. The true flicker is worked out in big integers for that. `Panel.flicker` is rounded down, in about its 14th digit, so that a tie is never lost.
 - The font. Every character is drawn and compared with a specimen in src/font.tests, so a glyph that's redrawn has to change there too.
 - The simulator, and the formula in `Panel.flicker`, which is compared with a case worked by hand and with the flicker that's measured on the simulator, in the negative too. Nothing has been tried on a real panel.
 - That a saved preview gives each pixel's light on an sRGB screen, to within half a step, with black as 0 and white as 255.

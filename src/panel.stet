@@ -102,7 +102,8 @@ pub fn Panel.cycle_at(self, celsius: Int) -> Cycle {
 }
 
 // Returns the percent flicker of the gray that flickers most in a cycle of this length, which is
-// 100 × (brightest - dimmest) / (brightest + dimmest) once the panel has settled.
+// 100 × (brightest - dimmest) / (brightest + dimmest) once the panel has settled. It's rounded
+// down, in about its 14th digit.
 pub fn Panel.flicker(self, length: Length, celsius: Int) -> F64 {
   // It comes from the panel's own frame time and response time.
   spec settling = F64(9).ln() * F64(@frame_time.micros()) / F64(@response_at(celsius).micros())
@@ -111,12 +112,16 @@ pub fn Panel.flicker(self, length: Length, celsius: Int) -> F64 {
   percent_flicker(length, @settling_per_frame(celsius))
 }
 
+// Rounding can put a flicker about 1e-15 of itself too high, which would pass over a cycle that's
+// exactly at the limit. Taking off ten times as much keeps it from ever being above the true one.
+const rounding_margin = 1e-14
+
 // The worst gray is on for one frame, and fades for all the others. So its dimmest is its brightest
 // times e^-fade, and (1 - e^-fade) / (1 + e^-fade) is tanh(fade / 2).
 fn percent_flicker(length: Length, settling: F64) -> F64 {
   if length == 1 { return 0.0 }
   fade = F64(length - 1) * settling
-  100.0 * (fade / 2.0).tanh()
+  100.0 * (1.0 - rounding_margin) * (fade / 2.0).tanh()
 }
 
 // Returns how many of the crystals' time constants one frame lasts. From 10% to 90%, the gap
