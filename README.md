@@ -133,7 +133,7 @@ So you can make those calls, and read each row from 0 up to the frame's height, 
 - That the texture is smooth. Through a slight blur, its most uneven gray is no worse than a Bayer matrix's.
 - That a shaded pixel blinks just as a plain one with as many frames would there, so its frames are spread as evenly.
 - That `Cycle.is_on` says what it did before there were shaded fills. It's compared with a fingerprint of its old answers, for every cycle and gray.
-- That neighbors hide each other's flicker. On the simulator, in every cycle, a plain 8 by 8 patch of the gray that flickers most flickers less than an eighth as much as one pixel.
+- That neighbors hide each other's flicker. With a limit of up to 50%, in every cycle, a plain 8 by 8 patch of the gray that flickers most flickers less than an eighth as much as one pixel. That's measured on the simulator, at limits from 0.01% to 50%. With a looser limit, it can be more.
 - That diagonal neighbors are out of step, plain or shaded, in cycles of four frames or more.
 - That the response time is within a microsecond of the true curve, or one part in a billion if that's more. It's compared with a curve that's worked out in big integers, for generated rows and for the most extreme ones.
 - That a cycle that's exactly at your limit is within it, and that none is chosen that's over it by more than one part in a billion. The true flicker is worked out in big integers for that. `Panel.flicker` is rounded down, in about its 14th digit, so that a tie is never lost.

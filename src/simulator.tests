@@ -1,4 +1,4 @@
-import ./cycle { Gray, black, max_length, white }
+import ./cycle { Gray, Length, black, max_length, white }
 import ./panel { Row }
 import ./plain { PlainCanvas }
 import ./samples { noise, sample_panel, screen_light, shaded_noise, table }
@@ -113,10 +113,9 @@ test "the negative flickers just as much as is reported" {
   expect measured_flicker(panel, celsius, is_negative: true).is_near(reported, 1e-9)
 }
 
-test "neighbors hide each other's flicker, in every cycle" {
-  length = each(2..max_length + 1)
-  panel = Panel(8ms, sample_panel().flicker(length, -40), table)
-
+// Watches a plain 8 by 8 patch for a whole cycle, which has to have this length at -40 °C, and
+// returns the percent flicker of its total light.
+fn patch_flicker(panel: Panel, length: Length) -> F64 {
   // This gray is on for one frame, so it flickers most.
   var patch = Canvas(8, 8)
   patch.clear(u8(255 / length))
@@ -131,7 +130,43 @@ test "neighbors hide each other's flicker, in every cycle" {
     (dimmest, brightest) = (min(dimmest, total), max(brightest, total))
   }
 
-  expect 100.0 * (brightest - dimmest) / (brightest + dimmest) < panel.flicker_limit / 8.0
+  100.0 * (brightest - dimmest) / (brightest + dimmest)
+}
+
+test "neighbors hide each other's flicker, in every cycle" {
+  length = each(2..max_length + 1)
+  panel = Panel(8ms, sample_panel().flicker(length, -40), table)
+  expect patch_flicker(panel, length) < panel.flicker_limit / 8.0
+}
+
+test "neighbors hide each other's flicker at a limit of 50%, in every cycle" {
+  var worst = 0.0
+  for length in 2..=max_length {
+    // With a microsecond less, this cycle would flicker exactly 50%.
+    panel = Panel(8ms, 50.0, [Row { celsius: -40, response: 16ms * (length - 1) + 1us }])
+    one_pixel_flicker = panel.flicker(length, -40)
+    expect 49.99 < one_pixel_flicker < 50.0
+    worst = max(worst, patch_flicker(panel, length) / one_pixel_flicker)
+  }
+
+  expect worst < 1.0 / 8.0 and worst.is_near(0.115, 0.001)
+}
+
+test "neighbors hide each other's flicker at the limits below 50%, in every cycle" {
+  percent = each(0.01, 1.0, 5.0, 10.0, 20.0, 30.0, 40.0, 45.0)
+  for length in 2..=max_length {
+    // This is the response at which the cycle flickers about that much.
+    micros = F64(8_000 * (length - 1)) * F64(9).ln() / ((100.0 + percent) / (100.0 - percent)).ln()
+    rows = [Row { celsius: -40, response: (micros.to_int() else panic("it's finite")) * 1us }]
+    limit = Panel(8ms, 50.0, rows).flicker(length, -40)
+    expect limit.is_near(percent, 0.01)
+    expect patch_flicker(Panel(8ms, limit, rows), length) < limit / 8.0
+  }
+}
+
+test "at a limit of 70%, a patch can flicker more than an eighth as much as one pixel" {
+  panel = Panel(8ms, 70.0, [Row { celsius: -40, response: 2_443ms }])
+  expect patch_flicker(panel, 242).is_near(8.97, 0.005)
 }
 
 test "a picture file has exact black and white, however fast or slow the crystals are" {
