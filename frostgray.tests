@@ -1,4 +1,4 @@
-import ./src/samples { screen_light }
+import ./src/samples { demo_panel, filled, one_row_panel, screen_light, shaded }
 
 test "a picture goes from a canvas, through a display, to a simulated panel" {
   table = [Row { celsius: -20, response: 2s }, Row { celsius: 25, response: 150ms }]
@@ -20,28 +20,6 @@ test "a picture goes from a canvas, through a display, to a simulated panel" {
   expect (preview.brightness_at(0, 0) else -1.0).is_near(8.0 / 23.0, 0.01)
   expect preview.brightness_at(char_width, 0) == 0.0
   expect (preview.brightness_at(2 * char_width, 0) else -1.0).is_near(1.0, 0.001)
-}
-
-// Its cycle has 3 frames at 20 °C, and 2 at 25 °C.
-fn demo_panel(flicker_limit: F64 = 10.0) -> Panel {
-  Panel(8ms, flicker_limit, [
-    Row { celsius: -40, response: 8s },
-    Row { celsius: -20, response: 2s },
-    Row { celsius: 0, response: 500ms },
-    Row { celsius: 25, response: 150ms },
-  ])
-}
-
-fn filled(width: Size, height: Size, gray: Gray) -> Canvas {
-  var picture = Canvas(width, height)
-  picture.fill(0, 0, width, height, gray)
-  picture
-}
-
-fn shaded(width: Size, height: Size, gray: Gray) -> Canvas {
-  var picture = Canvas(width, height)
-  picture.shade(0, 0, width, height, gray)
-  picture
 }
 
 fn next_frames(edit screen: Display, count: Int) -> List<Frame> {
@@ -259,10 +237,6 @@ test "a simulator shows the negative that drives it, and a settled preview doesn
   for one in next_frames(edit screen, 100 * 3) { preview.drive(one) }
   expect mean_brightness(preview).is_near(0.078, 0.01)
   expect mean_brightness(Simulator.settled(demo_panel(), screen.picture, 20)).is_near(0.922, 0.01)
-}
-
-fn one_row_panel(frame_time: Duration, flicker_limit: F64, response: Duration) -> Panel {
-  Panel(frame_time, flicker_limit, [Row { celsius: 0, response }])
 }
 
 fn saved_pixels(preview: Simulator) -> List<u8> {

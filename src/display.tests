@@ -1,13 +1,6 @@
 import ./cycle { black, white }
-import ./panel { Row }
 import ./plain { PlainCanvas, rows_of }
-import ./samples { noise, sample_panel, shaded_noise }
-
-fn flat(gray: u8) -> Canvas {
-  var canvas = Canvas(3, 1)
-  canvas.clear(gray)
-  canvas
-}
+import ./samples { filled, noise, one_row_panel, sample_panel, shaded_noise }
 
 test "over a cycle, each pixel is on for its frames, and black and white hold still" {
   var canvas = noise(67, 5, 1)
@@ -30,9 +23,7 @@ test "over a cycle, each pixel is on for its frames, and black and white hold st
 
 test "a flat gray in a long cycle lights each 8 by 8 block about as much, in every frame" {
   gray = each(u8(40), 128, 200)
-  var canvas = Canvas(72, 16)
-  canvas.clear(gray)
-  var display = Display(sample_panel(), canvas, -40)
+  var display = Display(sample_panel(), filled(72, 16, gray), -40)
   for _ in 0..138 {
     display.advance()
     for top in [0, 8] {
@@ -46,9 +37,7 @@ test "a flat gray in a long cycle lights each 8 by 8 block about as much, in eve
 }
 
 test "a dim fill has no wide dark bands" {
-  var canvas = Canvas(18, 18)
-  canvas.clear(5)
-  var display = Display(Panel(6ms, 15.0, [Row { celsius: -36, response: 6.8s }]), canvas, -36)
+  var display = Display(one_row_panel(6ms, 15.0, 6.8s), filled(18, 18, 5), 0)
 
   // So this square's share is 6 lit pixels in each frame.
   expect display.cycle().length == 156 and display.cycle().frames_on(5) == 3
@@ -59,8 +48,8 @@ test "a dim fill has no wide dark bands" {
 }
 
 test "a dim pixel doesn't use up its frames and then stay dark for half the cycle" {
-  panel = Panel(8ms, 15.0, [Row { celsius: -36, response: 6.8s }])
-  var display = Display(panel, flat(17), -36), dark_frames = 0, longest = 0
+  panel = one_row_panel(8ms, 15.0, 6.8s)
+  var display = Display(panel, filled(3, 1, 17), 0), dark_frames = 0, longest = 0
   expect display.cycle().length == 117 and display.cycle().frames_on(17) == 8
   for _ in 0..2 * 117 {
     display.advance()
@@ -73,9 +62,9 @@ test "a dim pixel doesn't use up its frames and then stay dark for half the cycl
 }
 
 test "a new picture and a new temperature wait for the cycle to end" {
-  var display = Display(sample_panel(), flat(black), 25)
+  var display = Display(sample_panel(), filled(3, 1, black), 25)
   display.advance()
-  display.show(flat(white))
+  display.show(filled(3, 1, white))
   display.set_temperature(0)
   for _ in 1..3 {
     display.advance()
@@ -89,7 +78,7 @@ test "a new picture and a new temperature wait for the cycle to end" {
 }
 
 test "a switch in the middle of a cycle waits for it to end, so black and white don't blink" {
-  var canvas = flat(black)
+  var canvas = filled(3, 1, black)
   canvas.fill(0, 0, 1, 1, white)
   var display = Display(sample_panel(), canvas, 25), rows = List<u8>()
   switched_at = each(1, 2)
@@ -114,7 +103,7 @@ test "a key that's pressed twice in one cycle changes nothing" {
 }
 
 test "drawing on a canvas after it's shown changes nothing" {
-  var display = Display(sample_panel(), flat(black), 25), canvas = flat(white)
+  var display = Display(sample_panel(), filled(3, 1, black), 25), canvas = filled(3, 1, white)
   display.show(canvas)
   canvas.clear(black)
   display.advance()
@@ -122,7 +111,7 @@ test "drawing on a canvas after it's shown changes nothing" {
 }
 
 test "a canvas of another size is refused" {
-  var display = Display(sample_panel(), flat(white), 25)
+  var display = Display(sample_panel(), filled(3, 1, white), 25)
   expect display.show(each(Canvas(4, 1), Canvas(3, 2))) fails WrongSize { width: 3, height: 1 }
   display.advance()
   expect display.frame.row(0) == [0b1110_0000]

@@ -1,6 +1,6 @@
 import ./cycle { Length }
 import ./plain { PlainCanvas, rows_of }
-import ./samples { noise, shaded_noise }
+import ./samples { filled, noise, shaded_noise }
 
 type Width = Int where 0 <= it <= 200
 type Height = Int where 0 <= it <= 13
@@ -17,8 +17,7 @@ fn Masks.rows(
 }
 
 test "half gray in two frames is a checkerboard, and then its opposite" {
-  var canvas = Canvas(12, 2)
-  canvas.clear(128)
+  canvas = filled(12, 2, 128)
   var masks = Masks(Cycle(2))
   expect masks.rows(canvas, 0) == [[0b1010_1010, 0b1010_0000], [0b0101_0101, 0b0101_0000]]
   expect masks.rows(canvas, 1) == [[0b0101_0101, 0b0101_0000], [0b1010_1010, 0b1010_0000]]

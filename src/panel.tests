@@ -1,5 +1,5 @@
 import big { Nat }
-import ./samples { sample_panel, table }
+import ./samples { one_row_panel, sample_panel, table }
 
 // Returns a panel with two rows, each given as a temperature and a response time.
 fn two_rows(first: (Int, Duration), second: (Int, Duration)) -> Panel {
@@ -127,7 +127,7 @@ test "a panel that makes no sense is refused" {
 
 test "flicker, worked by hand" {
   // A pixel that's off for a whole response time falls to a ninth, and (9 - 1) / (9 + 1) is 80%.
-  panel = Panel(10ms, 15.0, [Row { celsius: 0, response: 100ms }])
+  panel = one_row_panel(10ms, 15.0, 100ms)
   expect panel.flicker(11, 0).is_near(80.0, 1e-9)
   expect panel.flicker(1, 0) == 0.0
 }
@@ -153,7 +153,7 @@ test "the strictest limit allows no blinking, and the loosest allows every gray"
 }
 
 fn length_for(frame_time: Duration, flicker_limit: F64, response: Duration) -> Int {
-  Panel(frame_time, flicker_limit, [Row { celsius: 0, response }]).cycle_at(0).length
+  one_row_panel(frame_time, flicker_limit, response).cycle_at(0).length
 }
 
 test length_for {
@@ -193,7 +193,7 @@ fn true_flicker(frame_time: Duration, length: Length, response: Duration) -> F64
 // Whether a cycle is within a limit of its true flicker, and not within one a billionth lower.
 fn is_judged_truly(frame_time: Duration, length: Length, response: Duration) -> Bool {
   limit = true_flicker(frame_time, length, response)
-  panel = Panel(frame_time, limit, [Row { celsius: 0, response }])
+  panel = one_row_panel(frame_time, limit, response)
   chosen = panel.cycle_at(0).length
   chosen >= length
     and panel.flicker(chosen, 0) <= limit

@@ -1,7 +1,7 @@
 import ./cycle { Gray, Length, black, max_length, white }
 import ./panel { Row }
 import ./plain { PlainCanvas }
-import ./samples { noise, sample_panel, screen_light, shaded_noise, table }
+import ./samples { filled, noise, one_row_panel, sample_panel, screen_light, shaded_noise, table }
 
 fn Simulator.at(self, x: Int, y: Int = 0) -> F64 { @brightness_at(x, y) else panic("it's inside") }
 
@@ -10,12 +10,6 @@ fn Simulator.run(edit self, edit display: Display, frames: Int) {
     display.advance()
     @drive(display.frame)
   }
-}
-
-fn one_pixel(gray: Gray) -> Canvas {
-  var canvas = Canvas(1, 1)
-  canvas.clear(gray)
-  canvas
 }
 
 // Watches a pixel of every gray for a whole cycle, and returns the worst percent flicker.
@@ -52,11 +46,11 @@ fn measured_flicker(panel: Panel, celsius: Int, is_negative: Bool = false) -> F6
 
 test "in each response time, a pixel closes eight ninths of the gap" {
   panel = sample_panel()
-  var display = Display(panel, one_pixel(white), 50), simulator = Simulator(panel, 1, 1, -20)
+  var display = Display(panel, filled(1, 1, white), 50), simulator = Simulator(panel, 1, 1, -20)
   simulator.run(edit display, 2s / 8ms)
   expect simulator.at(0).is_near(8.0 / 9.0, 1e-12)
 
-  display.show(one_pixel(black))
+  display.show(filled(1, 1, black))
   simulator.set_temperature(-40)
   simulator.run(edit display, 8s / 8ms)
   expect simulator.at(0).is_near(8.0 / 81.0, 1e-12)
@@ -65,9 +59,7 @@ test "in each response time, a pixel closes eight ninths of the gap" {
 test "between two rows, the crystals move at the speed on the curve" {
   rows = [Row { celsius: -20, response: 2s }, Row { celsius: 0, response: 500ms }]
   panel = Panel(8ms, 10.0, rows)
-  var canvas = Canvas(3, 2)
-  canvas.clear(white)
-  var display = Display(panel, canvas, -10), simulator = Simulator(panel, 3, 2, -10)
+  var display = Display(panel, filled(3, 2, white), -10), simulator = Simulator(panel, 3, 2, -10)
   simulator.run(edit display, 125)
   for at in 0..6 {
     expect simulator.at(at % 3, at / 3).is_near(8.0 / 9.0, 1e-12)
@@ -85,8 +77,8 @@ test "a settled panel is what a long run comes to" {
 }
 
 test "over a cycle, a pixel's mean brightness is its share of the frames" (gray: Gray) {
-  var display = Display(sample_panel(), one_pixel(gray), 0), total = 0.0
-  var simulator = Simulator.settled(sample_panel(), one_pixel(gray), 0)
+  var display = Display(sample_panel(), filled(1, 1, gray), 0), total = 0.0
+  var simulator = Simulator.settled(sample_panel(), filled(1, 1, gray), 0)
   for _ in 0..9 {
     simulator.run(edit display, 1)
     total += simulator.at(0)
@@ -117,8 +109,7 @@ test "the negative flickers just as much as is reported" {
 // returns the percent flicker of its total light.
 fn patch_flicker(panel: Panel, length: Length) -> F64 {
   // This gray is on for one frame, so it flickers most.
-  var patch = Canvas(8, 8)
-  patch.clear(u8(255 / length))
+  patch = filled(8, 8, u8(255 / length))
   var display = Display(panel, patch, -40), simulator = Simulator.settled(panel, patch, -40)
   expect display.cycle().length == length and display.cycle().frames_on(u8(255 / length)) == 1
 
@@ -165,13 +156,13 @@ test "neighbors hide each other's flicker at the limits below 50%, in every cycl
 }
 
 test "at a limit of 70%, a patch can flicker more than an eighth as much as one pixel" {
-  panel = Panel(8ms, 70.0, [Row { celsius: -40, response: 2_443ms }])
+  panel = one_row_panel(8ms, 70.0, 2_443ms)
   expect patch_flicker(panel, 242).is_near(8.97, 0.005)
 }
 
 test "a picture file has exact black and white, however fast or slow the crystals are" {
   response = each(1us, 1s, (1 << 60) * 1us)
-  panel = Panel(each(1us, 1h), 100.0, [Row { celsius: 0, response }])
+  panel = one_row_panel(each(1us, 1h), 100.0, response)
   var canvas = Canvas(3, 2)
   canvas.fill(1, 0, 2, 1, white)
   expect Simulator.settled(panel, canvas, 0).to_pgm()
@@ -179,7 +170,7 @@ test "a picture file has exact black and white, however fast or slow the crystal
 }
 
 test "a picture file shows every pixel's gray, on a panel that's too slow to flicker" {
-  panel = Panel(8ms, 1.0, [Row { celsius: 0, response: 1000h }])
+  panel = one_row_panel(8ms, 1.0, 1000h)
   canvas = noise(75, 9, 3)
 
   // A gray's value is the number of steps on the screen whose midpoints its light has passed.
@@ -218,8 +209,8 @@ test "a screen shows a picture file as bright as the panel, settled or not" (
 }
 
 test "a pixel that slowly turns white is saved as every value in turn, each at its own light" {
-  panel = Panel(1ms, 10.0, [Row { celsius: 0, response: 10s }])
-  var display = Display(panel, one_pixel(white), 0), simulator = Simulator(panel, 1, 1, 0)
+  panel = one_row_panel(1ms, 10.0, 10s)
+  var display = Display(panel, filled(1, 1, white), 0), simulator = Simulator(panel, 1, 1, 0)
   var values = List<u8>()
   for _ in 0..30s / 1ms {
     expect simulator.is_saved_as_seen()
