@@ -260,7 +260,7 @@ test "a shaded gray's preview gives as much light as the panel, warm or cold" {
   expect (pixels.map(value => screen_light(F64(value))).sum() / 256.0).is_near(0.753, 0.01)
 }
 
-test "a pixel that's on its way to white is saved for an sRGB screen too" {
+test "a pixel that's on its way to white is saved for an sRGB screen" {
   (response, count, brightness, saved) = each((8s, 1, 0.0022, u8(7)), (80ms, 5, 0.6667, u8(213)))
   sample = one_row_panel(8ms, 10.0, response)
   var screen = Display(sample, filled(1, 1, white), 0), preview = Simulator(sample, 1, 1, 0)

@@ -1,4 +1,4 @@
-import ./plain { PlainCanvas, sketch }
+import ./slow_canvas { SlowCanvas, sketch }
 
 // These reach across three tiles each way, and a little beyond the canvas.
 type Width = Int where 0 <= it <= 140
@@ -57,38 +57,38 @@ test "a fill, a line and text make their own pixels plain again, even in the sam
   shapes.line(0, 10, 69, 0, 60)
   canvas.text(55, 2, "Ag", 60)
   shapes.text(55, 2, "Ag", 60)
-  expect PlainCanvas.of(canvas).shading == PlainCanvas.of(shapes).grays.map(gray => gray == 0)
+  expect SlowCanvas.of(canvas).shading == SlowCanvas.of(shapes).grays.map(gray => gray == 0)
 }
 
-test "drawing matches a plain canvas" (width: Width, height: Height, shapes: List<Shape>) {
-  var canvas = Canvas(width, height), plain = PlainCanvas(width, height)
+test "drawing matches the slow model" (width: Width, height: Height, shapes: List<Shape>) {
+  var canvas = Canvas(width, height), model = SlowCanvas(width, height)
   for shape in shapes {
     match shape {
       :fill(x, y, across, down, gray) => {
         canvas.fill(x, y, across, down, gray)
-        plain.fill(x, y, across, down, gray)
+        model.fill(x, y, across, down, gray)
       }
       :shade(x, y, across, down, gray) => {
         canvas.shade(x, y, across, down, gray)
-        plain.fill(x, y, across, down, gray, is_shaded: true)
+        model.fill(x, y, across, down, gray, is_shaded: true)
       }
       :clear(gray) => {
         canvas.clear(gray)
-        plain.grays.fill(gray)
-        plain.shading.fill(false)
+        model.grays.fill(gray)
+        model.shading.fill(false)
       }
       :line(x0, y0, x1, y1, gray) => {
         canvas.line(x0, y0, x1, y1, gray)
-        plain.line(x0, y0, x1, y1, gray)
+        model.line(x0, y0, x1, y1, gray)
       }
       :text(x, y, text, gray) => {
         canvas.text(x, y, text, gray)
-        plain.text(x, y, text, gray)
+        model.text(x, y, text, gray)
       }
     }
   }
 
-  expect PlainCanvas.of(canvas) == plain
+  expect SlowCanvas.of(canvas) == model
   expect canvas.has_black_margins()
 }
 
@@ -96,12 +96,12 @@ test "a fill can start and end anywhere" {
   edges = [Int.min_value(), -1, 0, 1, 63, 64, 65, Int.max_value()]
   for start in edges {
     for size in edges {
-      var canvas = Canvas(66, 5), plain = PlainCanvas(66, 5)
+      var canvas = Canvas(66, 5), model = SlowCanvas(66, 5)
       canvas.fill(start, 1, size, 3, 77)
-      plain.fill(start, 1, size, 3, 77)
+      model.fill(start, 1, size, 3, 77)
       canvas.fill(2, start, 3, size, 178)
-      plain.fill(2, start, 3, size, 178)
-      expect PlainCanvas.of(canvas) == plain and canvas.has_black_margins()
+      model.fill(2, start, 3, size, 178)
+      expect SlowCanvas.of(canvas) == model and canvas.has_black_margins()
     }
   }
 }
@@ -110,12 +110,12 @@ test "a shaded fill can start and end anywhere" {
   edges = [Int.min_value(), -3, 0, 1, 63, 64, 65, Int.max_value()]
   for start in edges {
     for size in edges {
-      var canvas = Canvas(66, 5), plain = PlainCanvas(66, 5)
+      var canvas = Canvas(66, 5), model = SlowCanvas(66, 5)
       canvas.shade(start, 1, size, 3, 77)
-      plain.fill(start, 1, size, 3, 77, is_shaded: true)
+      model.fill(start, 1, size, 3, 77, is_shaded: true)
       canvas.shade(2, start, 3, size, 178)
-      plain.fill(2, start, 3, size, 178, is_shaded: true)
-      expect PlainCanvas.of(canvas) == plain and canvas.has_black_margins()
+      model.fill(2, start, 3, size, 178, is_shaded: true)
+      expect SlowCanvas.of(canvas) == model and canvas.has_black_margins()
     }
   }
 }
@@ -132,16 +132,16 @@ test "a line includes its ends, and is the same from either of them" {
   ]
 }
 
-test "every line around a small canvas matches the plain one" {
+test "every line around a small canvas matches the slow model" {
   ends = [-3, -1, 0, 1, 2, 4, 5, 9]
   x0 = ends[each(0..ends.size)]
   for y0 in ends {
     for x1 in ends {
       for y1 in ends {
-        var canvas = Canvas(5, 5), plain = PlainCanvas(5, 5)
+        var canvas = Canvas(5, 5), model = SlowCanvas(5, 5)
         canvas.line(x0, y0, x1, y1, 165)
-        plain.line(x0, y0, x1, y1, 165)
-        expect PlainCanvas.of(canvas) == plain
+        model.line(x0, y0, x1, y1, 165)
+        expect SlowCanvas.of(canvas) == model
       }
     }
   }
@@ -171,7 +171,7 @@ test "a line's ends can be anywhere" {
       canvas.line(x0, y0, x1, y1, 255)
       expect canvas.has_black_margins()
       canvas.line(x1, y1, x0, y0, 0)
-      expect PlainCanvas.of(canvas) == PlainCanvas(5, 5)
+      expect SlowCanvas.of(canvas) == SlowCanvas(5, 5)
     }
   }
 }
@@ -211,12 +211,12 @@ test "a carriage return draws nothing and takes no room" {
   expect label("\r") == label("")
 }
 
-test "every short mix of special characters matches the plain canvas" {
+test "every short mix of special characters matches the slow model" {
   pieces = ["A", "\r", "\n", "\t", "\u{2212}", "\u{3bc}"]
   text = "{pieces[each(0..6)]}{pieces[each(0..6)]}{pieces[each(0..6)]}B"
-  var plain = PlainCanvas(40, 40)
-  plain.text(1, 1, text, 200)
-  expect PlainCanvas.of(label(text)) == plain
+  var model = SlowCanvas(40, 40)
+  model.text(1, 1, text, 200)
+  expect SlowCanvas.of(label(text)) == model
 }
 
 test "a tab, an accented letter and an en dash are each a box" {
@@ -226,10 +226,10 @@ test "a tab, an accented letter and an en dash are each a box" {
 test "text is cut off at every edge, and can straddle tiles" {
   y = each(-9..8)
   for x in -13..70 {
-    var canvas = Canvas(68, 6), plain = PlainCanvas(68, 6)
+    var canvas = Canvas(68, 6), model = SlowCanvas(68, 6)
     canvas.text(x, y, "Wg", 90)
-    plain.text(x, y, "Wg", 90)
-    expect PlainCanvas.of(canvas) == plain and canvas.has_black_margins()
+    model.text(x, y, "Wg", 90)
+    expect SlowCanvas.of(canvas) == model and canvas.has_black_margins()
   }
 }
 
@@ -238,5 +238,5 @@ test "text that's far off the canvas draws nothing" {
   far = each(Int.min_value(), Int.max_value())
   canvas.text(far, 0, "ab\ncd", 9)
   canvas.text(0, far, "ab\ncd", 9)
-  expect PlainCanvas.of(canvas) == PlainCanvas(8, 8)
+  expect SlowCanvas.of(canvas) == SlowCanvas(8, 8)
 }

@@ -28,7 +28,7 @@ test "neighbors blink out of step, at every length" {
   }
 }
 
-test "diagonal neighbors do too, once there are enough frames for a square of four" {
+test "diagonal neighbors blink out of step, in cycles of four frames or more" {
   for length in 4..=max_length {
     cycle = Cycle(length)
     here = blinks(cycle, 128, 5, 9)
@@ -126,8 +126,8 @@ test "no flat gray has a wide band or a hole, in any frame of any cycle" {
   }
 }
 
-// The expected number comes from the package as it was before it had shaded fills.
-test "plain pixels blink as they always have" {
+// Any change to the strides or the rounding changes the frames that every caller gets.
+test "plain pixels' patterns match their fingerprint" {
   var fingerprint = 0
   for length in 1..=max_length {
     for gray in 0..256 {

@@ -1,6 +1,6 @@
 import ./cycle { black, white }
-import ./plain { PlainCanvas, rows_of }
 import ./samples { filled, noise, one_row_panel, sample_panel, shaded_noise }
+import ./slow_canvas { SlowCanvas, rows_of }
 
 test "over a cycle, each pixel is on for its frames, and black and white hold still" {
   var canvas = noise(67, 5, 1)
@@ -16,7 +16,7 @@ test "over a cycle, each pixel is on for its frames, and black and white hold st
   }
 
   expect display.position == 0
-  for at, gray in PlainCanvas.of(canvas).grays {
+  for at, gray in SlowCanvas.of(canvas).grays {
     expect F64(counts[at]) == (F64(gray) / 255.0 * F64(length)).round()
   }
 }
@@ -155,7 +155,7 @@ test "a display matches a queue of whole cycles" (steps: List<Step>) {
           cycle = panel.cycle_at(celsius)
           queue = List.filled_by(
             cycle.length,
-            at => PlainCanvas.of(latest).frame_rows(cycle, at, is_negative),
+            at => SlowCanvas.of(latest).frame_rows(cycle, at, is_negative),
           )
         }
 

@@ -1,5 +1,5 @@
 import ./canvas { Canvas }
-import ./plain { sketch }
+import ./slow_canvas { sketch }
 
 const characters: List<Char> = List.filled_by(95, i => Char(u8(32 + i))) + "°±²³µ".char_list()
 

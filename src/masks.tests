@@ -1,6 +1,6 @@
 import ./cycle { Length }
-import ./plain { PlainCanvas, rows_of }
 import ./samples { filled, noise, shaded_noise }
+import ./slow_canvas { SlowCanvas, rows_of }
 
 type Width = Int where 0 <= it <= 200
 type Height = Int where 0 <= it <= 13
@@ -23,27 +23,42 @@ test "half gray in two frames is a checkerboard, and then its opposite" {
   expect masks.rows(canvas, 1) == [[0b0101_0101, 0b0101_0000], [0b1010_1010, 0b1010_0000]]
 }
 
-test "a frame matches the plain one" (width: Width, height: Height, length: Length, number: u8) {
+test "a plain frame matches the slow model" (
+  width: Width,
+  height: Height,
+  length: Length,
+  number: u8,
+) {
   canvas = noise(width, height, number)
   var masks = Masks(Cycle(length))
-  expect masks.rows(canvas, number) == PlainCanvas.of(canvas).frame_rows(Cycle(length), number)
+  expect masks.rows(canvas, number) == SlowCanvas.of(canvas).frame_rows(Cycle(length), number)
 }
 
 // It's tall enough for the texture to repeat, and with 1% some tiles have no shading at all.
-test "so does one with shading" (width: Width, before: Length, length: Length, number: u8) {
+test "a frame with shading matches the slow model" (
+  width: Width,
+  before: Length,
+  length: Length,
+  number: u8,
+) {
   canvas = shaded_noise(width, 22, number, each(1, 50, 100))
   var masks = Masks(Cycle(before))
   for cycle in [Cycle(before), Cycle(length)] {
     masks.set_cycle(cycle)
-    expect masks.rows(canvas, number) == PlainCanvas.of(canvas).frame_rows(cycle, number)
+    expect masks.rows(canvas, number) == SlowCanvas.of(canvas).frame_rows(cycle, number)
   }
 }
 
-test "so does a negative" (width: Width, height: Height, length: Length, number: u8) {
+test "a frame in the negative matches the slow model" (
+  width: Width,
+  height: Height,
+  length: Length,
+  number: u8,
+) {
   canvas = shaded_noise(width, height, number, each(0, 50))
   var masks = Masks(Cycle(length))
   expect masks.rows(canvas, number, is_negative: true)
-    == PlainCanvas.of(canvas).frame_rows(Cycle(length), number, is_negative: true)
+    == SlowCanvas.of(canvas).frame_rows(Cycle(length), number, is_negative: true)
 }
 
 // Comparing whole frames covers the spare bits, and the padding that no row has.

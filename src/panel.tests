@@ -38,7 +38,7 @@ test "the cycle follows the curve, whatever the order of the rows" {
     == [92, 92, 46, 23, 6, 2, 2]
 }
 
-test "the times may rise" {
+test "response times may rise as the panel warms" {
   expect two_rows((0, 100ms), (10, 400ms)).response_at(5) == 200ms
 }
 

@@ -1,7 +1,7 @@
 import ./cycle { Gray, Length, black, max_length, white }
 import ./panel { Row }
-import ./plain { PlainCanvas }
 import ./samples { filled, noise, one_row_panel, sample_panel, screen_light, shaded_noise, table }
+import ./slow_canvas { SlowCanvas }
 
 fn Simulator.at(self, x: Int, y: Int = 0) -> F64 { @brightness_at(x, y) else panic("it's inside") }
 
@@ -175,7 +175,7 @@ test "a picture file shows every pixel's gray, on a panel that's too slow to fli
 
   // A gray's value is the number of steps on the screen whose midpoints its light has passed.
   midpoints = List.filled_by(255, value => screen_light(F64(value) + 0.5))
-  grays = PlainCanvas.of(canvas).grays
+  grays = SlowCanvas.of(canvas).grays
   values = grays.map(gray => u8(midpoints.count(light => light < F64(gray) / 255.0)))
 
   expect Simulator.settled(panel, canvas, 0).to_pgm() == concat(["P5\n75 9\n255\n", values])

@@ -41,7 +41,12 @@ test "a 4 by 4 square is near its share, for every cycle, gray and place in the 
   }
 }
 
-test "so is a 4 by 4 square that's anywhere" (length: Length, gray: Gray, left: u32, top: u32) {
+test "a 4 by 4 square is near its share, anywhere on the canvas" (
+  length: Length,
+  gray: Gray,
+  left: u32,
+  top: u32,
+) {
   cycle = Cycle(length)
   expect F64(total(cycle, gray, left, top, 4)).is_near(16.0 * share(cycle, gray), 4.0)
 }

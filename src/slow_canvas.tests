@@ -1,42 +1,37 @@
-// A slow and obvious canvas, with a gray and a flag for each pixel, which the real one is compared
-// with.
+// The slow model, which the real canvas and its frames are compared with. It keeps a gray and a
+// shading flag for each pixel, and does everything a pixel at a time.
 import ./canvas { Canvas }
 import ./cycle { Cycle }
 import ./font { glyph_for }
 import ./frame { Frame }
 
-pub data PlainCanvas { width: Size, height: Size, grays: List<u8>, shading: List<Bool> }
+pub data SlowCanvas { width: Size, height: Size, grays: List<u8>, shading: List<Bool> }
 
-pub fn PlainCanvas.new(width: Size, height: Size) -> PlainCanvas {
+pub fn SlowCanvas.new(width: Size, height: Size) -> SlowCanvas {
   count = width * height
-  PlainCanvas {
-    width,
-    height,
-    grays: List.filled(count, u8(0)),
-    shading: List.filled(count, false),
-  }
+  SlowCanvas { width, height, grays: List.filled(count, u8(0)), shading: List.filled(count, false) }
 }
 
-pub fn PlainCanvas.of(canvas: Canvas) -> PlainCanvas {
-  var plain = PlainCanvas(canvas.width, canvas.height)
+pub fn SlowCanvas.of(canvas: Canvas) -> SlowCanvas {
+  var model = SlowCanvas(canvas.width, canvas.height)
   for y in 0..canvas.height {
     for x in 0..canvas.width {
       gray = canvas.gray_at(x, y) else panic("it's inside")
-      plain.set(x, y, gray, canvas.is_shaded_at(x, y) else panic("it's inside"))
+      model.set(x, y, gray, canvas.is_shaded_at(x, y) else panic("it's inside"))
     }
   }
 
-  plain
+  model
 }
 
-pub fn PlainCanvas.set(edit self, x: Int, y: Int, gray: u8, is_shaded: Bool = false) {
+pub fn SlowCanvas.set(edit self, x: Int, y: Int, gray: u8, is_shaded: Bool = false) {
   if 0 <= x < @width and 0 <= y < @height {
     @grays[y * @width + x] = gray
     @shading[y * @width + x] = is_shaded
   }
 }
 
-pub fn PlainCanvas.fill(
+pub fn SlowCanvas.fill(
   edit self,
   left: Int,
   top: Int,
@@ -56,7 +51,7 @@ pub fn PlainCanvas.fill(
 
 // Sets the pixel that's nearest to the true line in each column, or in each row if it's steep. A
 // tie goes toward the right end, or the bottom one.
-pub fn PlainCanvas.line(edit self, x0: Int, y0: Int, x1: Int, y1: Int, gray: u8) {
+pub fn SlowCanvas.line(edit self, x0: Int, y0: Int, x1: Int, y1: Int, gray: u8) {
   if (x1 - x0).abs() >= (y1 - y0).abs() {
     if x1 < x0 { return @line(x1, y1, x0, y0, gray) }
     for x in x0..=x1 { @set(x, y0 + nearest((x - x0) * (y1 - y0), x1 - x0), gray) }
@@ -71,7 +66,7 @@ fn nearest(numerator: Int, denominator: Int) -> Int {
   (F64(numerator) / F64(denominator)).round().to_int() else panic("it's small")
 }
 
-pub fn PlainCanvas.text(edit self, left: Int, top: Int, text: Str, gray: u8) {
+pub fn SlowCanvas.text(edit self, left: Int, top: Int, text: Str, gray: u8) {
   drawn = text.replace("\r", "").replace("\u{2212}", "-").replace("\u{3bc}", "\u{b5}")
   for row, line in drawn.split('\n').list() {
     for column, char in line.char_list() {
@@ -86,7 +81,7 @@ pub fn PlainCanvas.text(edit self, left: Int, top: Int, text: Str, gray: u8) {
 
 // Makes a frame's rows a pixel at a time, from the cycle's definition. In the negative, a pixel is
 // on exactly when it would otherwise be off.
-pub fn PlainCanvas.frame_rows(
+pub fn SlowCanvas.frame_rows(
   self,
   cycle: Cycle,
   number: Size,
