@@ -92,29 +92,23 @@ test "drawing matches the slow model" (width: Width, height: Height, shapes: Lis
   expect canvas.has_black_margins()
 }
 
-test "a fill can start and end anywhere" {
-  edges = [Int.min_value(), -1, 0, 1, 63, 64, 65, Int.max_value()]
+test "a fill can start and end anywhere, plain or shaded" {
+  is_shaded = each(false, true)
+  edges = [Int.min_value(), -3, -1, 0, 1, 63, 64, 65, Int.max_value()]
   for start in edges {
     for size in edges {
       var canvas = Canvas(66, 5), model = SlowCanvas(66, 5)
-      canvas.fill(start, 1, size, 3, 77)
-      model.fill(start, 1, size, 3, 77)
-      canvas.fill(2, start, 3, size, 178)
-      model.fill(2, start, 3, size, 178)
-      expect SlowCanvas.of(canvas) == model and canvas.has_black_margins()
-    }
-  }
-}
+      fills = [(start, 1, size, 3, u8(77)), (2, start, 3, size, u8(178))]
+      for (x, y, width, height, gray) in fills {
+        if is_shaded {
+          canvas.shade(x, y, width, height, gray)
+        } else {
+          canvas.fill(x, y, width, height, gray)
+        }
 
-test "a shaded fill can start and end anywhere" {
-  edges = [Int.min_value(), -3, 0, 1, 63, 64, 65, Int.max_value()]
-  for start in edges {
-    for size in edges {
-      var canvas = Canvas(66, 5), model = SlowCanvas(66, 5)
-      canvas.shade(start, 1, size, 3, 77)
-      model.fill(start, 1, size, 3, 77, is_shaded: true)
-      canvas.shade(2, start, 3, size, 178)
-      model.fill(2, start, 3, size, 178, is_shaded: true)
+        model.fill(x, y, width, height, gray, is_shaded)
+      }
+
       expect SlowCanvas.of(canvas) == model and canvas.has_black_margins()
     }
   }

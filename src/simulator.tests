@@ -105,12 +105,12 @@ test "the negative flickers just as much as is reported" {
   expect measured_flicker(panel, celsius, is_negative: true).is_near(reported, 1e-9)
 }
 
-// Watches a plain 8 by 8 patch for a whole cycle, which has to have this length at -40 °C, and
-// returns the percent flicker of its total light.
+// Watches a plain 8 by 8 patch for a whole cycle, which has to have this length, and returns the
+// percent flicker of its total light.
 fn patch_flicker(panel: Panel, length: Length) -> F64 {
   // This gray is on for one frame, so it flickers most.
   patch = filled(8, 8, u8(255 / length))
-  var display = Display(panel, patch, -40), simulator = Simulator.settled(panel, patch, -40)
+  var display = Display(panel, patch, 0), simulator = Simulator.settled(panel, patch, 0)
   expect display.cycle().length == length and display.cycle().frames_on(u8(255 / length)) == 1
 
   var dimmest = F64.infinity(), brightest = 0.0
@@ -124,35 +124,40 @@ fn patch_flicker(panel: Panel, length: Length) -> F64 {
   100.0 * (brightest - dimmest) / (brightest + dimmest)
 }
 
-test "neighbors hide each other's flicker, in every cycle" {
+// Returns a panel whose limit is just what a cycle of this length flickers.
+fn panel_at_limit(length: Length, response: Duration) -> Panel {
+  one_row_panel(8ms, one_row_panel(8ms, 100.0, response).flicker(length, 0), response)
+}
+
+test "on a cold panel, a patch flickers under an eighth as much as a pixel, in every cycle" {
   length = each(2..max_length + 1)
-  panel = Panel(8ms, sample_panel().flicker(length, -40), table)
+  panel = panel_at_limit(length, 8s)
   expect patch_flicker(panel, length) < panel.flicker_limit / 8.0
 }
 
-test "neighbors hide each other's flicker at a limit of 50%, in every cycle" {
-  var worst = 0.0
-  for length in 2..=max_length {
-    // With a microsecond less, this cycle would flicker exactly 50%.
-    panel = Panel(8ms, 50.0, [Row { celsius: -40, response: 16ms * (length - 1) + 1us }])
-    one_pixel_flicker = panel.flicker(length, -40)
-    expect 49.99 < one_pixel_flicker < 50.0
-    worst = max(worst, patch_flicker(panel, length) / one_pixel_flicker)
-  }
-
-  expect worst < 1.0 / 8.0 and worst.is_near(0.115, 0.001)
-}
-
-test "neighbors hide each other's flicker at the limits below 50%, in every cycle" {
+test "at limits below 50%, a patch flickers under an eighth as much as a pixel, in every cycle" {
   percent = each(0.01, 1.0, 5.0, 10.0, 20.0, 30.0, 40.0, 45.0)
   for length in 2..=max_length {
     // This is the response at which the cycle flickers about that much.
     micros = F64(8_000 * (length - 1)) * F64(9).ln() / ((100.0 + percent) / (100.0 - percent)).ln()
-    rows = [Row { celsius: -40, response: (micros.to_int() else panic("it's finite")) * 1us }]
-    limit = Panel(8ms, 50.0, rows).flicker(length, -40)
-    expect limit.is_near(percent, 0.01)
-    expect patch_flicker(Panel(8ms, limit, rows), length) < limit / 8.0
+    panel = panel_at_limit(length, (micros.to_int() else panic("it's finite")) * 1us)
+    expect panel.flicker_limit.is_near(percent, 0.01)
+    expect patch_flicker(panel, length) < panel.flicker_limit / 8.0
   }
+}
+
+test "at a limit of 50%, a patch flickers under an eighth as much as a pixel, in every cycle" {
+  var worst = 0.0
+  for length in 2..=max_length {
+    // With a microsecond less, this cycle would flicker exactly 50%.
+    response = 16ms * (length - 1) + 1us
+    panel = panel_at_limit(length, response)
+    expect 49.99 < panel.flicker_limit < 50.0
+    expect one_row_panel(8ms, 50.0, response).cycle_at(0).length == length
+    worst = max(worst, patch_flicker(panel, length) / panel.flicker_limit)
+  }
+
+  expect worst < 1.0 / 8.0 and worst.is_near(0.115, 0.001)
 }
 
 test "at a limit of 70%, a patch can flicker more than an eighth as much as one pixel" {
