@@ -1,5 +1,5 @@
 import ./cycle { black, white }
-import ./samples { filled, noise, one_row_panel, sample_panel, shaded_noise }
+import ./samples { demo_panel, filled, noise, one_row_panel, sample_panel, shaded_noise }
 import ./slow_canvas { SlowCanvas, rows_of }
 
 test "over a cycle, each pixel is on for its frames, and black and white hold still" {
@@ -115,6 +115,14 @@ test "a canvas of another size is refused" {
   expect display.show(each(Canvas(4, 1), Canvas(3, 2))) fails WrongSize { width: 3, height: 1 }
   display.advance()
   expect display.frame.row(0) == [0b1110_0000]
+}
+
+test "a display with no width has empty rows, and still goes through its cycle" {
+  var display = Display(demo_panel(), Canvas(0, 3), 20)
+  for position in [1, 2, 0, 1] {
+    display.advance()
+    expect rows_of(display.frame) == [[], [], []] and display.position == position
+  }
 }
 
 type Celsius = Int where -5 <= it <= 55

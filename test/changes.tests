@@ -1,7 +1,7 @@
 // Changes to a running display, as a caller sees them.
-import frostgray { Display, Frame, Simulator, black, white }
-import ../src/samples { demo_panel, filled }
-import ./helpers { counts, next_frames }
+import frostgray { Canvas, Display, Frame, Simulator, black, white }
+import ../src/samples { demo_panel, filled, shaded }
+import ./helpers { counts, last_bytes, next_frames }
 
 // Returns how many frames are white, when a black display is made white for this many frames.
 fn white_frames(start: Size, held: Size, by_negative: Bool) -> Int {
@@ -34,6 +34,24 @@ fn turns(frames: [Frame]) -> Int {
   var pixels = frames.map(one => one.is_on(0, 0))
   pixels.dedup()
   pixels.size - Int(not pixels[0])
+}
+
+test "a display that's copied with changes waiting goes its own way" {
+  var first = Display(demo_panel(), shaded(16, 1, 100), 20)
+  expect last_bytes(next_frames(edit first, 1)) == ["9249"]
+  first.show(Canvas(16, 1))
+  first.set_temperature(0)
+  first.set_negative(true)
+
+  var second = copy first
+  second.show(second.picture)
+  second.set_temperature(20)
+  second.set_negative(false)
+
+  expect last_bytes(next_frames(edit first, 8))
+    == ["2492", "4d24", "ffff", "ffff", "ffff", "ffff", "ffff", "ffff"]
+  expect last_bytes(next_frames(edit second, 8))
+    == ["2492", "4d24", "9249", "2492", "4d24", "9249", "2492", "4d24"]
 }
 
 test "a change that's left for a cycle's length is shown, and a briefer one may not be" {

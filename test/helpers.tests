@@ -1,4 +1,5 @@
 // Helpers that the tests in this folder share.
+import codec
 import frostgray { Canvas, Display, Frame }
 import ../src/samples { demo_panel }
 
@@ -31,4 +32,14 @@ pub fn counts(frames: [Frame], left: Int = 0, top: Int = 0, side: Size = 16) -> 
     side * side,
     at => frames.count(one => one.is_on(left + at % side, top + at / side)),
   )
+}
+
+// Returns how many pixels of the top left square are on, in each frame.
+pub fn lit_pixels(frames: [Frame], side: Size = 16) -> List<Int> {
+  frames.map(one => counts([one], side: side).sum())
+}
+
+// Returns the last two bytes of each frame's last row, in hex.
+pub fn last_bytes(frames: [Frame]) -> List<Text> {
+  frames.map(one => codec.hex(one.row(one.height - 1).last_items(2)))
 }

@@ -52,3 +52,8 @@ test "a pixel that's on its way to white is saved for an sRGB screen" {
   expect (preview.brightness_at(0, 0) else -1.0).is_near(brightness, 0.00005)
   expect saved_pixels(preview) == [saved]
 }
+
+test "a preview with no pixels is saved as just its header" {
+  expect Simulator.settled(demo_panel(), Canvas(0, 3), 20).to_pgm() == "P5\n0 3\n255\n".bytes
+  expect Simulator.settled(demo_panel(), Canvas(3, 0), 20).to_pgm() == "P5\n3 0\n255\n".bytes
+}

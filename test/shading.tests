@@ -1,12 +1,26 @@
 // Shaded fills, as a caller sees them.
 import frostgray { Canvas, Display, black, white }
 import ../src/samples { demo_panel, filled, shaded }
-import ./helpers { counts, next_frames, one_cycle }
+import ./helpers { counts, last_bytes, lit_pixels, next_frames, one_cycle }
 
 test "shading keeps a gray that a fill shows as white" {
   mixed = counts(one_cycle(shaded(16, 16, 235), 20))
   expect mixed.count(n => n == 3) == 196 and mixed.count(n => n == 2) == 60 and mixed.sum() == 708
   expect counts(one_cycle(filled(16, 16, each(235, white)), 20)).sum() == 768
+}
+
+test "in two frames, a fill rounds its gray to whole frames, and shading doesn't" {
+  expect lit_pixels(one_cycle(filled(16, 16, 63), 25)) == [0, 0]
+  expect lit_pixels(one_cycle(filled(16, 16, 64), 25)) == [128, 128]
+  expect lit_pixels(one_cycle(shaded(16, 16, 63), 25)) == [63, 63]
+  expect lit_pixels(one_cycle(shaded(16, 16, 64), 25)) == [66, 63]
+}
+
+test "a gray has its exact bits in the far corner of a canvas, plain or shaded" {
+  expect last_bytes(one_cycle(filled(72, 18, 100), 0))
+    == ["6186", "c30c", "8618", "0c30", "1861", "30c3"]
+  expect last_bytes(one_cycle(shaded(72, 18, 100), 0))
+    == ["71c6", "c30e", "c718", "0c30", "1c61", "30c3"]
 }
 
 test "shading keeps four grays apart that fills would merge" {
