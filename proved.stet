@@ -1,5 +1,8 @@
 // The rules about a whole cycle, proved of the bytes that a caller reads from a real display.
 // No program calls these functions.
+//
+// The words that the rules use are defined in proved_terms.stet, the changes that a caller can make
+// are in proved_changes.stet, and the lemmas are in proved_laws.stet.
 
 import ./src/canvas { Canvas }
 import ./src/cycle {
@@ -9,8 +12,7 @@ import ./src/display { Display }
 import ./src/frame { Frame }
 import ./src/texture { frames_at, row_total, square_has_nearest_total, square_total }
 
-// What a caller can do between two frames.
-pub type Change = show(Canvas) | set_temperature(Int) | set_negative(Bool)
+part proved_changes, proved_laws, proved_terms
 
 // Returns the frames of a display's next cycle. After frame n, it makes the changes in changes[n].
 pub fn run_cycle(edit display: Display, changes: [List<Change>]) -> List<Frame> {
@@ -22,7 +24,8 @@ pub fn run_cycle(edit display: Display, changes: [List<Change>]) -> List<Frame> 
   }
 
   // The whole cycle follows the picture and the switch as they were at the start. In the negative,
-  // each pixel is on in exactly the frames in which it would otherwise be off.
+  // each pixel is on in exactly the frames in which it would otherwise be off. A pixel's bits
+  // depend on nothing but its own gray, shading and place, so shading never changes a plain one.
   claim identical(display.picture, (old display).upcoming_picture())
   claim display.shows_negative == old display.is_negative
   claim every number, frame in result {
@@ -48,18 +51,6 @@ pub fn run_cycle(edit display: Display, changes: [List<Change>]) -> List<Frame> 
     }
   } by {
     lit_square_adds_up(result, display, left, top)
-  }
-
-  // A plain pixel's bits depend on nothing but its own gray and place, whatever is shaded around
-  // it.
-  claim every y in 0..display.picture.height {
-    every x in 0..display.picture.width {
-      display.picture.is_shaded(x, y) or every number, frame in result {
-        is_lit(frame, x, y)
-          == (display.cycle().is_on(display.picture.pixel(x, y), x, y, number)
-            != display.shows_negative)
-      }
-    }
   }
 
   // Black and white never blink, whenever the negative is switched.
@@ -122,7 +113,7 @@ pub fn run_cycle(edit display: Display, changes: [List<Change>]) -> List<Frame> 
       frames.size - 1,
       display.shows_negative,
     )
-    if changes.get(frames.size - 1) is some(due) { apply(edit display, due) }
+    if changes.get(frames.size - 1) is some(due) { make_changes(edit display, due) }
     if display.position == 0 { return frames }
   }
 }
@@ -151,7 +142,7 @@ pub fn cycle_after(edit display: Display, change: Change, later: [List<Change>])
     display.shows_negative == is_negative
   }
 
-  make(edit display, change)
+  make_change(edit display, change)
   spec changed = display
   wait = if display.position == 0 { 0 } else { display.cycle().length - display.position }
   for made in 0..wait {
@@ -166,228 +157,8 @@ pub fn cycle_after(edit display: Display, change: Change, later: [List<Change>])
     }
 
     display.advance()
-    if later.get(made) is some(due) { apply(edit display, due) }
+    if later.get(made) is some(due) { make_changes(edit display, due) }
   }
 
   run_cycle(edit display, later[min(wait, later.size)..])
-}
-
-spec fn leaves_picture(changes: [Change]) -> Bool {
-  every change in changes { change is not :show(_) }
-}
-
-spec fn leaves_negative(changes: [Change]) -> Bool {
-  every change in changes { change is not :set_negative(_) }
-}
-
-// Whether a pixel's bit is set, in the row that's sent to the panel.
-spec fn is_lit(frame: Frame, x: Int, y: Int) -> Bool {
-  opaque
-  0 <= x < frame.width and 0 <= y < frame.height and has_bit(frame.row(y)[x / 8], 7 - x % 8)
-}
-
-spec fn assigned(display: Display, x: Size, y: Size) -> Int {
-  require x < display.picture.width, y < display.picture.height
-
-  if display.picture.is_shaded(x, y) {
-    display.cycle().shaded_frames_on(display.picture.pixel(x, y), x, y)
-  } else {
-    display.cycle().frames_on(display.picture.pixel(x, y))
-  }
-}
-
-spec fn lit_frames(display: Display, x: Size, y: Size) -> Int {
-  require x < display.picture.width, y < display.picture.height
-
-  if display.shows_negative {
-    display.cycle().length - assigned(display, x, y)
-  } else {
-    assigned(display, x, y)
-  }
-}
-
-spec fn shown_gray(display: Display, x: Size, y: Size) -> Gray {
-  require x < display.picture.width, y < display.picture.height
-
-  if display.shows_negative {
-    white - display.picture.pixel(x, y)
-  } else {
-    display.picture.pixel(x, y)
-  }
-}
-
-spec fn is_one_shade(picture: Canvas, left: Size, top: Size) -> Bool {
-  require left + 16 <= picture.width, top + 16 <= picture.height
-
-  every y in top..top + 16 {
-    every x in left..left + 16 {
-      picture.is_shaded(x, y) and picture.pixel(x, y) == picture.pixel(left, top)
-    }
-  }
-}
-
-// Adds up the lit pixels of a 16 by 16 square, in all the frames.
-spec fn lit_total(frames: [Frame], left: Int, top: Int) -> Int {
-  range_list(top, top + 16).sum(y => lit_in_row(frames, left, y))
-}
-
-spec fn lit_in_row(frames: [Frame], left: Int, y: Int) -> Int {
-  range_list(left, left + 16).sum(x => frames.count(frame => is_lit(frame, x, y)))
-}
-
-spec fn blinks(display: Display, x: Size, y: Size) -> Bool {
-  require x < display.picture.width, y < display.picture.height
-
-  0 < assigned(display, x, y) < display.cycle().length
-}
-
-// Whether the first pixel is ever on without the second, or the reverse if it has fewer frames.
-// The negative reverses it again.
-spec fn is_out_of_step(
-  frames: [Frame],
-  display: Display,
-  x: Size,
-  y: Size,
-  near_x: Size,
-  near_y: Size,
-) -> Bool {
-  require x <= near_x < display.picture.width, y <= near_y < display.picture.height
-
-  has_fewer = assigned(display, x, y) < assigned(display, near_x, near_y)
-  is_reversed = has_fewer != display.shows_negative
-  any frame in frames {
-    is_lit(frame, x, y) != is_reversed and is_lit(frame, near_x, near_y) == is_reversed
-  }
-}
-
-spec fn follows(
-  frame: Frame,
-  picture: Canvas,
-  cycle: Cycle,
-  number: Size,
-  is_negative: Bool,
-) -> Bool {
-  frame.width == picture.width and frame.height == picture.height and every y in 0..picture.height {
-    every x in 0..picture.width {
-      is_lit(frame, x, y) == (picture.is_on(cycle, x, y, number) != is_negative)
-    }
-  }
-}
-
-proof fn lit_frames_add_up(frames: [Frame], display: Display, x: Size, y: Size) {
-  require frames.size == display.cycle().length
-  require x < display.picture.width, y < display.picture.height
-  require every number, frame in frames {
-    is_lit(frame, x, y)
-      == (display.picture.is_on(display.cycle(), x, y, number) != display.shows_negative)
-  }
-
-  claim frames.count(frame => is_lit(frame, x, y)) == lit_frames(display, x, y)
-
-  prove every n in 0..frames.size + 1 {
-    usual = range_list(0, n).count(number => display.picture.is_on(display.cycle(), x, y, number))
-    frames[..n].count(frame => is_lit(frame, x, y))
-      == if display.shows_negative { n - usual } else { usual }
-  }
-
-  is_on_for_exactly_its_frames(display.cycle(), display.picture.pixel(x, y), x, y)
-}
-
-proof fn lit_square_adds_up(frames: [Frame], display: Display, left: Size, top: Size) {
-  require left + 16 <= display.picture.width, top + 16 <= display.picture.height
-  require is_one_shade(display.picture, left, top)
-  require every y in 0..display.picture.height {
-    every x in 0..display.picture.width {
-      frames.count(frame => is_lit(frame, x, y)) == lit_frames(display, x, y)
-    }
-  }
-
-  claim display.cycle()
-    .is_nearest_total(shown_gray(display, left, top), lit_total(frames, left, top))
-
-  spec share = Int(display.picture.pixel(left, top)) * display.cycle().length
-  if display.shows_negative {
-    negative_square_adds_up(frames, display.cycle().length, share, left, top)
-  } else {
-    usual_square_adds_up(frames, share, left, top)
-  }
-
-  square_has_nearest_total(share, left, top)
-}
-
-proof fn usual_square_adds_up(frames: [Frame], share: Int, left: Size, top: Size) {
-  require every y in top..top + 16 {
-    every x in left..left + 16 {
-      frames.count(frame => is_lit(frame, x, y)) == frames_at(share, x, y)
-    }
-  }
-
-  claim lit_total(frames, left, top) == square_total(share, left, top)
-
-  prove every y in top..top + 16 { lit_in_row(frames, left, y) == row_total(share, left, y) }
-}
-
-proof fn negative_square_adds_up(frames: [Frame], length: Int, share: Int, left: Size, top: Size) {
-  require every y in top..top + 16 {
-    every x in left..left + 16 {
-      frames.count(frame => is_lit(frame, x, y)) == length - frames_at(share, x, y)
-    }
-  }
-
-  claim lit_total(frames, left, top) == 256 * length - square_total(share, left, top)
-
-  prove every y in top..top + 16 {
-    lit_in_row(frames, left, y) == 16 * length - row_total(share, left, y)
-  } by {
-    rests_add_up(
-      left,
-      16,
-      length,
-      x => frames_at(share, x, y),
-      x => frames.count(frame => is_lit(frame, x, y)),
-    )
-  }
-
-  rests_add_up(
-    top,
-    16,
-    16 * length,
-    y => row_total(share, left, y),
-    y => lit_in_row(frames, left, y),
-  )
-}
-
-// If each part leaves a rest of the same whole, the rests add up to what the parts leave in all.
-proof fn rests_add_up(
-  start: Int,
-  count: Int,
-  whole: Int,
-  part_at: fn(Int) -> Int,
-  rest_at: fn(Int) -> Int,
-) {
-  require count >= 0, every at in start..start + count { rest_at(at) == whole - part_at(at) }
-  claim range_list(start, start + count).sum(rest_at)
-    == count * whole - range_list(start, start + count).sum(part_at)
-
-  if count > 0 { rests_add_up(start, count - 1, whole, part_at, rest_at) }
-}
-
-fn apply(edit display: Display, changes: [Change]) {
-  claim display.position == old display.position and display.cycle() == (old display).cycle()
-  claim identical(display.picture, old display.picture)
-  claim display.shows_negative == old display.shows_negative
-  claim if leaves_negative(changes) { display.is_negative == old display.is_negative }
-  claim if leaves_picture(changes) {
-    identical(display.upcoming_picture(), (old display).upcoming_picture())
-  }
-
-  for change in changes { make(edit display, change) }
-}
-
-fn make(edit display: Display, change: Change) {
-  match change {
-    :show(canvas) => display.show(canvas) catch _ {}  // The rules also hold after a refusal.
-    :set_temperature(celsius) => display.set_temperature(celsius)
-    :set_negative(is_negative) => display.set_negative(is_negative)
-  }
 }

@@ -107,7 +107,7 @@ internal simd fn Masks.render(
   claim @cycle == old @cycle
   claim every y in 0..canvas.height {
     every x in 0..canvas.width.round_up(8) {
-      frame.pixel(x, y) == is_lit(canvas, @cycle, number, is_negative, x, y)
+      frame.pixel(x, y) == should_be_lit(canvas, @cycle, number, is_negative, x, y)
     }
   }
 
@@ -138,7 +138,7 @@ internal simd fn Masks.render(
       prove every y in down * tile_height..(down + 1) * tile_height {
         every x in across * tile_width..(across + 1) * tile_width {
           has_column(bits[y % tile_height], x % tile_width)
-            == is_lit(canvas, @cycle, number, is_negative, x, y)
+            == should_be_lit(canvas, @cycle, number, is_negative, x, y)
         }
       } by {
         negative_is_opposite(canvas, @cycle, number, x, y)
@@ -155,7 +155,7 @@ internal simd fn Masks.render(
 }
 
 // Whether a pixel should be on, in the frame that has this number. Those that pad a row never are.
-internal spec fn is_lit(
+internal spec fn should_be_lit(
   canvas: Canvas,
   cycle: Cycle,
   number: Size,

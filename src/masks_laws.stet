@@ -14,7 +14,7 @@ spec fn is_rendered_before(
   every y in 0..frame.height {
     every x in 0..frame.width.round_up(8) {
       if is_before(x, y, across, down) {
-        frame.pixel(x, y) == is_lit(canvas, cycle, number, is_negative, x, y)
+        frame.pixel(x, y) == should_be_lit(canvas, cycle, number, is_negative, x, y)
       }
     }
   }
@@ -27,7 +27,7 @@ proof fn mask_lights_tile(masks: Masks, canvas: Canvas, number: Size, across: Si
   claim every y in down * tile_height..(down + 1) * tile_height {
     every x in across * tile_width..(across + 1) * tile_width {
       has_column(canvas.tile_shading(across, down)[y % tile_height], x % tile_width)
-        or is_lit(canvas, masks.cycle, number, is_negative: false, x, y)
+        or should_be_lit(canvas, masks.cycle, number, is_negative: false, x, y)
           == (canvas.tile(across, down).pixel(x % tile_width, y % tile_height)
             > masks.by_rank[rank].pixel(x % tile_width, y % tile_height))
     }
@@ -62,7 +62,7 @@ proof fn shaded_mask_lights_tile(
   claim every y in down * tile_height..(down + 1) * tile_height {
     every x in across * tile_width..(across + 1) * tile_width {
       not has_column(canvas.tile_shading(across, down)[y % tile_height], x % tile_width)
-        or is_lit(canvas, cycle, number, is_negative: false, x, y)
+        or should_be_lit(canvas, cycle, number, is_negative: false, x, y)
           == (canvas.tile(across, down).pixel(x % tile_width, y % tile_height)
             > mask.pixel(x % tile_width, y % tile_height))
     }
@@ -81,8 +81,8 @@ proof fn shaded_mask_lights_tile(
 }
 
 proof fn negative_is_opposite(canvas: Canvas, cycle: Cycle, number: Size, x: Int, y: Int) {
-  claim is_lit(canvas, cycle, number, is_negative: true, x, y)
+  claim should_be_lit(canvas, cycle, number, is_negative: true, x, y)
     == (0 <= x < canvas.width
       and 0 <= y < canvas.height
-      and not is_lit(canvas, cycle, number, is_negative: false, x, y))
+      and not should_be_lit(canvas, cycle, number, is_negative: false, x, y))
 }
