@@ -23,7 +23,7 @@ pub type Display {
   next_picture: Canvas,
   has_next_picture: Bool,
 }
-  claim @position < @masks.cycle.length
+  claim @position < @masks.cycle().length
   claim @next_picture.width == @picture.width and @next_picture.height == @picture.height
   claim @frame.width == @picture.width and @frame.height == @picture.height
   claim every pub method { identical(@panel, old @panel) }
@@ -85,7 +85,7 @@ pub fn Display.new(take panel: Panel, take picture: Canvas, celsius: Int) -> Dis
 }
 
 // Returns the cycle that the frame belongs to.
-pub fn Display.cycle(self) -> Cycle { @masks.cycle }
+pub fn Display.cycle(self) -> Cycle { @masks.cycle() }
 
 // Copies the canvas, to show it from the start of the next cycle. It replaces any that's waiting,
 // so to be sure that a picture is shown, leave it for `cycle().length` frames.
@@ -156,14 +156,14 @@ pub fn Display.advance(edit self) {
   claim identical(@upcoming_picture(), (old self).upcoming_picture())
 
   if @position == 0 {
-    if @masks.cycle != @next_cycle { @masks.set_cycle(@next_cycle) }
+    if @masks.cycle() != @next_cycle { @masks.set_cycle(@next_cycle) }
     if @has_next_picture { swap(edit @picture, edit @next_picture) }
     @has_next_picture = false
     @shows_negative = @is_negative
   }
 
-  @masks.render(@picture, @position, @shows_negative, edit @frame)
-  @position = (@position + 1) % @masks.cycle.length
+  @masks.update_and_render(@picture, @position, @shows_negative, edit @frame)
+  @position = (@position + 1) % @masks.cycle().length
 }
 
 // The picture that the next cycle will show.

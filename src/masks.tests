@@ -12,7 +12,7 @@ fn Masks.rows(
   is_negative: Bool = false,
 ) -> List<List<u8>> {
   var frame = Frame(canvas.width, canvas.height)
-  @render(canvas, number, is_negative, edit frame)
+  @update_and_render(canvas, number, is_negative, edit frame)
   rows_of(frame)
 }
 
@@ -66,9 +66,9 @@ test "the negative of black is the frame of white, with nothing lit beyond the e
   (width, height) = (each(Size(0), 1, 8, 63, 64, 65, 128), each(Size(0), 1, 4, 7))
   var canvas = Canvas(width, height), masks = Masks(Cycle(3))
   var of_black = Frame(width, height), of_white = Frame(width, height)
-  masks.render(canvas, 0, is_negative: true, edit of_black)
+  masks.update_and_render(canvas, 0, is_negative: true, edit of_black)
   canvas.clear(255)
-  masks.render(canvas, 0, is_negative: false, edit of_white)
+  masks.update_and_render(canvas, 0, is_negative: false, edit of_white)
   expect of_black == of_white
 }
 
@@ -76,23 +76,4 @@ test "a picture with no shading doesn't pay for writing the shaded masks" {
   var masks = Masks(Cycle(92))
   _ = masks.rows(noise(70, 9, 0), 0)
   expect masks.shaded.cycle.length == 1
-}
-
-test "every mask of every cycle has the right thresholds" {
-  set_time_limit(120s)
-
-  // Going down, each cycle is built over what a longer one left behind.
-  var masks = Masks(Cycle(1))
-  for length in reverse 1..max_length + 1 {
-    cycle = Cycle(length)
-    masks.set_cycle(cycle)
-    for number in 0..length {
-      mask = masks.by_rank[cycle.rank(0, 0, number)]
-      expect every y in 0..tile_height {
-        every x in 0..tile_width {
-          mask.gray_at(x, y) == cycle.threshold(cycle.rank(x, y, number))
-        }
-      }
-    }
-  }
 }

@@ -23,17 +23,17 @@ spec fn is_rendered_before(
 proof fn mask_lights_tile(masks: Masks, canvas: Canvas, number: Size, across: Size, down: Size) {
   require across < canvas.tiles_across(), down < canvas.tiles_down()
 
-  spec rank = masks.cycle.exact_rank(across * tile_width, down * tile_height, number)
+  spec rank = masks.cycle().exact_rank(across * tile_width, down * tile_height, number)
   claim every y in down * tile_height..(down + 1) * tile_height {
     every x in across * tile_width..(across + 1) * tile_width {
       has_column(canvas.tile_shading(across, down)[y % tile_height], x % tile_width)
-        or should_be_lit(canvas, masks.cycle, number, is_negative: false, x, y)
+        or should_be_lit(canvas, masks.cycle(), number, is_negative: false, x, y)
           == (canvas.tile(across, down).pixel(x % tile_width, y % tile_height)
-            > masks.by_rank[rank].pixel(x % tile_width, y % tile_height))
+            > masks.plain.mask(rank).pixel(x % tile_width, y % tile_height))
     }
   } by {
     ranks_add(
-      masks.cycle,
+      masks.cycle(),
       across * tile_width,
       down * tile_height,
       number,

@@ -65,6 +65,8 @@ internal inline fn ShadedMasks.mask(self, band: Band, first: Rank) -> read Tile 
   @tiles[band * max_length + first]
 }
 
+// This goes pixel by pixel, since it can't slide a window as `write_plain_masks` does. The texture
+// has to stay where it is in every mask, and a window would carry it along with the ranks.
 simd fn write_shaded_masks(edit tiles: [Tile], cycle: Cycle) {
   require tiles.size == bands * max_length
 
