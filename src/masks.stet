@@ -9,7 +9,8 @@ import ./canvas { Canvas, is_before }
 import ./cycle { Cycle, add_ranks, ranks_add }
 import ./frame { Frame }
 import ./plain_masks { PlainMasks, is_plain_mask }
-import ./shaded_masks { ShadedMasks, bands, is_shaded_mask, mask_lights_pixel }
+import ./shaded_masks { ShadedMasks, bands, is_shaded_mask }
+import ./texture { texture_size }
 import ./tile { Tile, blend, has_column, invert, no_bits, tile_height, tile_width }
 
 part masks_laws
@@ -66,15 +67,16 @@ internal simd fn Masks.update_and_render(
       invariant rank == plain.cycle.exact_rank(across * tile_width, down * tile_height, number)
       invariant is_rendered_before(frame, canvas, plain.cycle, number, is_negative, across, down)
 
-      var bits = tile.brighter_than(plain.mask(rank))
+      plain_mask = plain.mask(rank)
+      proof mask_lights_tile(plain_mask, false, canvas, plain.cycle, number, across, down)
+      var bits = tile.brighter_than(plain_mask)
       if shading[across] != no_bits {
         if @shaded.cycle != plain.cycle { @shaded.set_cycle(plain.cycle) }
-        mask = @shaded.mask(down % bands, rank)
-        proof shaded_mask_lights_tile(mask, plain.cycle, canvas, number, across, down)
-        bits = blend(shading[across], tile.brighter_than(mask), bits)
+        shaded_mask = @shaded.mask(down % bands, rank)
+        proof mask_lights_tile(shaded_mask, true, canvas, plain.cycle, number, across, down)
+        bits = blend(shading[across], tile.brighter_than(shaded_mask), bits)
       }
 
-      proof mask_lights_tile(self, canvas, number, across, down)
       if is_negative { bits = invert(canvas.tile_cover(across, down), bits) }
       prove every y in down * tile_height..(down + 1) * tile_height {
         every x in across * tile_width..(across + 1) * tile_width {

@@ -20,64 +20,73 @@ spec fn is_rendered_before(
   }
 }
 
-proof fn mask_lights_tile(masks: Masks, canvas: Canvas, number: Size, across: Size, down: Size) {
-  require across < canvas.tiles_across(), down < canvas.tiles_down()
-
-  spec rank = masks.cycle().exact_rank(across * tile_width, down * tile_height, number)
-  claim every y in down * tile_height..(down + 1) * tile_height {
-    every x in across * tile_width..(across + 1) * tile_width {
-      has_column(canvas.tile_shading(across, down)[y % tile_height], x % tile_width)
-        or should_be_lit(canvas, masks.cycle(), number, is_negative: false, x, y)
-          == (canvas.tile(across, down).pixel(x % tile_width, y % tile_height)
-            > masks.plain.mask(rank).pixel(x % tile_width, y % tile_height))
-    }
-  } by {
-    ranks_add(
-      masks.cycle(),
-      across * tile_width,
-      down * tile_height,
-      number,
-      x % tile_width,
-      y % tile_height,
-    )
+// Whether this is the plain or the shaded mask for a tile, in the frame that has this number.
+spec fn is_mask_for(
+  mask: Tile,
+  is_shaded: Bool,
+  cycle: Cycle,
+  number: Size,
+  across: Size,
+  down: Size,
+) -> Bool {
+  first = cycle.exact_rank(across * tile_width, down * tile_height, number)
+  if is_shaded {
+    is_shaded_mask(mask, cycle, down % bands, first)
+  } else {
+    is_plain_mask(mask, cycle, first)
   }
 }
 
-proof fn shaded_mask_lights_tile(
+// A tile's mask is right for all its pixels of that kind, wherever the tile is on the canvas.
+proof fn mask_lights_tile(
   mask: Tile,
-  cycle: Cycle,
+  is_shaded: Bool,
   canvas: Canvas,
+  cycle: Cycle,
   number: Size,
   across: Size,
   down: Size,
 ) {
   require across < canvas.tiles_across(), down < canvas.tiles_down()
-  require is_shaded_mask(
-    mask,
-    cycle,
-    down % bands,
-    cycle.exact_rank(across * tile_width, down * tile_height, number),
-  )
+  require is_mask_for(mask, is_shaded, cycle, number, across, down)
 
   claim every y in down * tile_height..(down + 1) * tile_height {
     every x in across * tile_width..(across + 1) * tile_width {
-      not has_column(canvas.tile_shading(across, down)[y % tile_height], x % tile_width)
+      has_column(canvas.tile_shading(across, down)[y % tile_height], x % tile_width) != is_shaded
         or should_be_lit(canvas, cycle, number, is_negative: false, x, y)
           == (canvas.tile(across, down).pixel(x % tile_width, y % tile_height)
             > mask.pixel(x % tile_width, y % tile_height))
     }
   } by {
-    mask_lights_pixel(
-      mask,
-      cycle,
-      number,
-      across,
-      down,
-      x,
-      y,
-      canvas.tile(across, down).pixel(x % tile_width, y % tile_height),
-    )
+    mask_has_threshold(mask, is_shaded, cycle, number, x, y)
   }
+}
+
+// A mask has the threshold for each pixel's own rank, and its place in the texture if it's shaded.
+proof fn mask_has_threshold(
+  mask: Tile,
+  is_shaded: Bool,
+  cycle: Cycle,
+  number: Size,
+  x: Int,
+  y: Int,
+) {
+  spec across = x / tile_width
+  spec down = y / tile_height
+
+  require 0 <= x, 0 <= y, across <= Size.largest(), down <= Size.largest()
+  require is_mask_for(mask, is_shaded, cycle, number, across, down)
+
+  claim mask.pixel(x % tile_width, y % tile_height)
+    == if is_shaded {
+      cycle.shaded_threshold(cycle.exact_rank(x, y, number), x % texture_size, y % texture_size)
+    } else {
+      cycle.threshold(cycle.exact_rank(x, y, number))
+    }
+
+  ranks_add(cycle, across * tile_width, down * tile_height, number, x % tile_width, y % tile_height)
+  prove x % tile_width % texture_size == x % texture_size
+  prove (down % bands * tile_height + y % tile_height) % texture_size == y % texture_size
 }
 
 proof fn negative_is_opposite(canvas: Canvas, cycle: Cycle, number: Size, x: Int, y: Int) {

@@ -4,11 +4,9 @@
 // starts at the texture's left edge, and covers one of its four bands of rows. So a cycle needs a
 // mask for each band and each rank of a tile's first pixel.
 
-import ./cycle { Cycle, Gray, Rank, add_ranks, max_length, ranks_add }
+import ./cycle { Cycle, Gray, Rank, add_ranks, max_length }
 import ./texture { texture_size }
 import ./tile { Column, Line, Tile, tile_height, tile_width }
-
-part shaded_masks_laws
 
 internal const bands = texture_size / tile_height
 
