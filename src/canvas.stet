@@ -22,7 +22,8 @@ pub type Canvas {
   claim @shading.size == @tiles.size
   claim @tiles.size == cell_index(0, @height.ceil_div(tile_height), @width.ceil_div(tile_width))
 
-  // The pixels beyond the right and bottom edges stay black, so a frame's spare bits are never on.
+  // The pixels beyond the right and bottom edges stay black. That keeps a frame's spare bits off
+  // in the usual picture, and the negative keeps them off by inverting only `tile_cover`'s pixels.
   claim every down in 0..@height.ceil_div(tile_height) {
     every across in 0..@width.ceil_div(tile_width) {
       is_black_beyond(
@@ -93,17 +94,7 @@ pub spec fn Canvas.is_on(self, cycle: Cycle, x: Size, y: Size, number: Size) -> 
   }
 }
 
-// Whether a shape's pixels are plain and have this gray, and all the others are as they were.
-pub spec fn Canvas.is_painted(
-  self,
-  before: Canvas,
-  gray: Gray,
-  is_in_shape: fn(Size, Size) -> Bool,
-) -> Bool {
-  @is_drawn(before, gray, false, is_in_shape)
-}
-
-// The same for a shape that's either plain or shaded.
+// Whether a shape's pixels have this gray and this shading, and all the others are as they were.
 pub spec fn Canvas.is_drawn(
   self,
   before: Canvas,
@@ -123,6 +114,17 @@ pub spec fn Canvas.is_drawn(
         @is_shaded(x, y) == if is_in_shape(x, y) { is_shaded } else { before.is_shaded(x, y) }
       }
     }
+}
+
+// Short for `is_drawn` with no shading. It's here for callers' claims, and the package's own always
+// say `is_drawn`.
+pub spec fn Canvas.is_painted(
+  self,
+  before: Canvas,
+  gray: Gray,
+  is_in_shape: fn(Size, Size) -> Bool,
+) -> Bool {
+  @is_drawn(before, gray, is_shaded: false, is_in_shape)
 }
 
 // Returns a plain black canvas.
@@ -220,13 +222,14 @@ pub simd fn Canvas.fill(edit self, x: Int, y: Int, width: Int, height: Int, gray
   claim never allocates
   claim never panics
   claim terminates
-  claim @is_painted(
+  claim @is_drawn(
     old self,
     gray,
+    is_shaded: false,
     (column, row) => x <= column < x + width and y <= row < y + height,
   )
 
-  @paint_rectangle(x, y, width, height, gray, is_shaded: false)
+  @draw_rectangle(x, y, width, height, gray, is_shaded: false)
 }
 
 // Fills the same pixels as `fill`, and makes them shaded. They mix the two nearest numbers of
@@ -238,14 +241,14 @@ pub simd fn Canvas.shade(edit self, x: Int, y: Int, width: Int, height: Int, gra
   claim @is_drawn(
     old self,
     gray,
-    true,
+    is_shaded: true,
     (column, row) => x <= column < x + width and y <= row < y + height,
   )
 
-  @paint_rectangle(x, y, width, height, gray, is_shaded: true)
+  @draw_rectangle(x, y, width, height, gray, is_shaded: true)
 }
 
-inline fn Canvas.paint_rectangle(
+inline fn Canvas.draw_rectangle(
   edit self,
   x: Int,
   y: Int,
@@ -296,13 +299,13 @@ inline fn Canvas.paint_rectangle(
         }
       }
 
-      @paint(across, down, cover, gray, is_shaded)
+      @draw_tile(across, down, cover, gray, is_shaded)
     }
   }
 }
 
 // Sets the covered pixels of one tile, which all have to be on the canvas.
-inline fn Canvas.paint(
+inline fn Canvas.draw_tile(
   edit self,
   across: Size,
   down: Size,

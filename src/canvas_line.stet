@@ -7,9 +7,10 @@ pub simd fn Canvas.line(edit self, from_x: Int, from_y: Int, to_x: Int, to_y: In
   claim never allocates
   claim never panics
   claim terminates
-  claim @is_painted(
+  claim @is_drawn(
     old self,
     gray,
+    is_shaded: false,
     (x, y) => is_on_line(Point { x: from_x, y: from_y }, Point { x: to_x, y: to_y }, x, y),
   )
 
@@ -25,7 +26,12 @@ pub simd fn Canvas.line(edit self, from_x: Int, from_y: Int, to_x: Int, to_y: In
 inline fn Canvas.trace(edit self, a: Point, b: Point, gray: Gray, is_steep: Bool) {
   proved require (b.y - a.y).abs() <= (b.x - a.x).abs()
 
-  claim @is_painted(old self, gray, (x, y) => is_traced(a, b, is_steep, max(a.x, b.x) + 1, x, y))
+  claim @is_drawn(
+    old self,
+    gray,
+    is_shaded: false,
+    (x, y) => is_traced(a, b, is_steep, max(a.x, b.x) + 1, x, y),
+  )
 
   (length, breadth) = if is_steep { (@height, @width) } else { (@width, @height) }
   var walk = Walk(a, b), stroke = Stroke {}
@@ -51,7 +57,7 @@ inline fn Canvas.trace(edit self, a: Point, b: Point, gray: Gray, is_steep: Bool
     walk.step()
   }
 
-  if stroke.has_cover { @paint(stroke.across, stroke.down, stroke.cover, gray) }
+  if stroke.has_cover { @draw_tile(stroke.across, stroke.down, stroke.cover, gray) }
 }
 
 // Whether a pixel is in the part of a line that comes before a column, or a row if it's steep.
@@ -63,7 +69,7 @@ spec fn is_traced(a: Point, b: Point, is_steep: Bool, end: Int, x: Int, y: Int) 
   }
 }
 
-// A line's pixels are collected until it leaves a tile, and then painted together.
+// A line's pixels are collected until it leaves a tile, and then drawn together.
 data Stroke { across: Size = 0, down: Size = 0, cover: Bits = no_bits, has_cover: Bool = false }
 
 inline fn Canvas.plot(edit self, edit stroke: Stroke, x: Size, y: Size, gray: Gray) {
@@ -90,7 +96,7 @@ inline fn Canvas.plot(edit self, edit stroke: Stroke, x: Size, y: Size, gray: Gr
 
   (across, down) = (x / tile_width, y / tile_height)
   if (down != stroke.down or across != stroke.across) and stroke.has_cover {
-    @paint(stroke.across, stroke.down, stroke.cover, gray)
+    @draw_tile(stroke.across, stroke.down, stroke.cover, gray)
     stroke.cover = no_bits
   }
 
@@ -108,7 +114,7 @@ spec fn Canvas.can_hold(self, stroke: Stroke) -> Bool {
     )
 }
 
-// The gray that a pixel will have once the stroke is painted.
+// The gray that a pixel will have once the stroke is drawn.
 spec fn Canvas.pixel_under(self, stroke: Stroke, gray: Gray, x: Size, y: Size) -> Gray {
   require x < @width, y < @height
 

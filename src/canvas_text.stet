@@ -8,9 +8,10 @@ pub simd fn Canvas.text(edit self, x: Int, y: Int, text: Str, gray: Gray) {
   claim never allocates
   claim never panics
   claim terminates
-  claim @is_painted(
+  claim @is_drawn(
     old self,
     gray,
+    is_shaded: false,
     (column, row) => is_in_text(text.chars.remaining(), column - x, row - y),
   )
 
@@ -20,7 +21,12 @@ pub simd fn Canvas.text(edit self, x: Int, y: Int, text: Str, gray: Gray) {
     invariant done + _rest.chars.remaining() == text.chars.remaining()
     invariant left == x + char_width * last_line_size(done)
     invariant top == y + line_height * done.count_of('\n')
-    invariant @is_painted(old self, gray, (column, row) => is_in_text(done, column - x, row - y))
+    invariant @is_drawn(
+      old self,
+      gray,
+      is_shaded: false,
+      (column, row) => is_in_text(done, column - x, row - y),
+    )
 
     spec done += [char]
     if char == '\r' { continue }
@@ -41,7 +47,12 @@ pub simd fn Canvas.text(edit self, x: Int, y: Int, text: Str, gray: Gray) {
 inline fn Canvas.stamp(edit self, x: Int, y: Int, glyph: Glyph, gray: Gray) {
   require -char_width < x < @width, -glyph_height < y < @height
 
-  claim @is_painted(old self, gray, (column, row) => is_in_glyph(glyph, column - x, row - y))
+  claim @is_drawn(
+    old self,
+    gray,
+    is_shaded: false,
+    (column, row) => is_in_glyph(glyph, column - x, row - y),
+  )
 
   // With blank rows above and below the glyph, any tile's lines can be read from it alike.
   var rows = [u64(0); glyph_height + 2 * tile_height]
@@ -52,9 +63,10 @@ inline fn Canvas.stamp(edit self, x: Int, y: Int, glyph: Glyph, gray: Gray) {
   for at in bottom - y..glyph_height { rows[tile_height + at] = 0 }
 
   for across in left / tile_width..right.ceil_div(tile_width) {
-    invariant @is_painted(
+    invariant @is_drawn(
       old self,
       gray,
+      is_shaded: false,
       (column, row) => is_in_glyph(glyph, column - x, row - y) and column / tile_width < across,
     )
 
@@ -62,9 +74,10 @@ inline fn Canvas.stamp(edit self, x: Int, y: Int, glyph: Glyph, gray: Gray) {
     columns = ~columns_from(right - tile_x)
     (rightward, leftward) = (max(x - tile_x, 0), max(tile_x - x, 0))
     for down in top / tile_height..bottom.ceil_div(tile_height) {
-      invariant @is_painted(
+      invariant @is_drawn(
         old self,
         gray,
+        is_shaded: false,
         (column, row) => is_in_glyph(glyph, column - x, row - y)
           and (column / tile_width, row / tile_height) < (across, down),
       )
@@ -93,7 +106,7 @@ inline fn Canvas.stamp(edit self, x: Int, y: Int, glyph: Glyph, gray: Gray) {
         glyph_row_as_word(glyph, tile_x + column - x, tile_y + line - y)
       }
 
-      @paint(across, down, cover, gray)
+      @draw_tile(across, down, cover, gray)
     }
   }
 }
