@@ -8,7 +8,8 @@ import ./font {
 import ./grid { cell_index }
 import ./line { Point, Walk, is_on_line, is_on_shallow, walk_is_on_line }
 import ./tile {
-  Bits, Column, Tile, add_pixel, blend, column_bit, has_column, no_bits, tile_height, tile_width,
+  Bits, Column, Tile, add_pixel, blend, column_bit, count_tiles_across, count_tiles_down,
+  has_column, no_bits, tile_height, tile_width, tiles_across, tiles_down,
 }
 
 part canvas_line, canvas_text
@@ -20,14 +21,14 @@ pub type Canvas {
   shading: List<Bits>,  // Which of each tile's pixels are shaded.
 }
   claim @shading.size == @tiles.size
-  claim @tiles.size == cell_index(0, @height.ceil_div(tile_height), @width.ceil_div(tile_width))
+  claim @tiles.size == cell_index(0, tiles_down(@height), tiles_across(@width))
 
   // The pixels beyond the right and bottom edges stay black. That keeps a frame's spare bits off
   // in the usual picture, and the negative keeps them off by inverting only `tile_cover`'s pixels.
-  claim every down in 0..@height.ceil_div(tile_height) {
-    every across in 0..@width.ceil_div(tile_width) {
+  claim every down in 0..tiles_down(@height) {
+    every across in 0..tiles_across(@width) {
       is_black_beyond(
-        @tiles[cell_index(across, down, @width.ceil_div(tile_width))],
+        @tiles[cell_index(across, down, tiles_across(@width))],
         @width - across * tile_width,
         @height - down * tile_height,
       )
@@ -45,24 +46,20 @@ spec fn is_black_beyond(tile: Tile, columns: Int, lines: Int) -> Bool {
   }
 }
 
-// A `proved require` has to use these, and not `tiles_across` or `tiles_down`. If it calls ordinary
-// code, a caller's release only assumes that the code returns, and then refuses `must not panic`.
 spec fn Canvas.has_tile(self, across: Size, down: Size) -> Bool {
-  across < @width.ceil_div(tile_width) and @has_tile_row(down)
+  across < tiles_across(@width) and down < tiles_down(@height)
 }
 
-spec fn Canvas.has_tile_row(self, down: Size) -> Bool { down < @height.ceil_div(tile_height) }
-
 internal spec fn Canvas.tile(self, across: Int, down: Int) -> Tile {
-  require 0 <= across < @tiles_across(), 0 <= down < @tiles_down()
+  require 0 <= across < tiles_across(@width), 0 <= down < tiles_down(@height)
 
-  @tiles[cell_index(across, down, @tiles_across())]
+  @tiles[cell_index(across, down, tiles_across(@width))]
 }
 
 internal spec fn Canvas.tile_shading(self, across: Int, down: Int) -> Bits {
-  require 0 <= across < @tiles_across(), 0 <= down < @tiles_down()
+  require 0 <= across < tiles_across(@width), 0 <= down < tiles_down(@height)
 
-  @shading[cell_index(across, down, @tiles_across())]
+  @shading[cell_index(across, down, tiles_across(@width))]
 }
 
 // The gray of a pixel that's on the canvas.
@@ -134,7 +131,7 @@ pub fn Canvas.new(width: Size, height: Size) -> Canvas {
     every x in 0..width { result.pixel(x, y) == 0 and not result.is_shaded(x, y) }
   }
 
-  count = width.ceil_div(tile_width) * height.ceil_div(tile_height)
+  count = count_tiles_across(width) * count_tiles_down(height)
   Canvas { width, height, tiles: List.filled(count, Tile()), shading: List.filled(count, no_bits) }
 }
 
@@ -160,21 +157,21 @@ pub fn Canvas.is_shaded_at(self, x: Int, y: Int) -> Bool? {
 }
 
 internal inline fn Canvas.tile_row(self, down: Size) -> [Tile] {
-  proved require @has_tile_row(down)
+  proved require down < tiles_down(@height)
 
-  claim result.size == @tiles_across()
+  claim result.size == tiles_across(@width)
   claim every across, tile in result { identical(tile, @tile(across, down)) }
 
-  @tiles.chunk(down, @tiles_across())
+  @tiles.chunk(down, count_tiles_across(@width))
 }
 
 internal inline fn Canvas.shading_row(self, down: Size) -> [Bits] {
-  proved require @has_tile_row(down)
+  proved require down < tiles_down(@height)
 
-  claim result.size == @tiles_across()
+  claim result.size == tiles_across(@width)
   claim every across, bits in result { bits == @tile_shading(across, down) }
 
-  @shading.chunk(down, @tiles_across())
+  @shading.chunk(down, count_tiles_across(@width))
 }
 
 // Returns the pixels of a tile that are on the canvas.
@@ -268,14 +265,14 @@ inline fn Canvas.draw_rectangle(
   (top, bottom) = visible_span(y, height, @height)
   if left >= right or top >= bottom { return }
 
-  for down in top / tile_height..bottom.ceil_div(tile_height) {
+  for down in top / tile_height..count_tiles_down(bottom) {
     tile_y = down * tile_height
     var lines = no_bits
     for line in 0..tile_height {
       lines[line] = if top <= tile_y + line < bottom { u64.max_value() } else { 0 }
     }
 
-    for across in left / tile_width..right.ceil_div(tile_width) {
+    for across in left / tile_width..count_tiles_across(right) {
       invariant @is_drawn(
         old self,
         gray,
@@ -355,13 +352,10 @@ inline fn columns_from(column: Int) -> u64 {
   if column >= tile_width { 0 } else { u64.max_value() >> max(column, 0) }
 }
 
-internal inline fn Canvas.tiles_across(self) -> Size { @width.ceil_div(tile_width) }
-internal inline fn Canvas.tiles_down(self) -> Size { @height.ceil_div(tile_height) }
-
 inline fn Canvas.tile_index(self, across: Size, down: Size) -> Int {
   proved require @has_tile(across, down)
 
-  claim result == cell_index(across, down, @tiles_across())
+  claim result == cell_index(across, down, tiles_across(@width))
 
-  down * @tiles_across() + across
+  down * count_tiles_across(@width) + across
 }

@@ -62,7 +62,7 @@ inline fn Canvas.stamp(edit self, x: Int, y: Int, glyph: Glyph, gray: Gray) {
   (top, bottom) = visible_span(y, glyph_height, @height)
   for at in bottom - y..glyph_height { rows[tile_height + at] = 0 }
 
-  for across in left / tile_width..right.ceil_div(tile_width) {
+  for across in left / tile_width..count_tiles_across(right) {
     invariant @is_drawn(
       old self,
       gray,
@@ -73,7 +73,7 @@ inline fn Canvas.stamp(edit self, x: Int, y: Int, glyph: Glyph, gray: Gray) {
     tile_x = across * tile_width
     columns = ~columns_from(right - tile_x)
     (rightward, leftward) = (max(x - tile_x, 0), max(tile_x - x, 0))
-    for down in top / tile_height..bottom.ceil_div(tile_height) {
+    for down in top / tile_height..count_tiles_down(bottom) {
       invariant @is_drawn(
         old self,
         gray,

@@ -1,20 +1,21 @@
 // A one-bit picture, in the form that a panel's controller takes.
 
 import ./grid { cell_index }
-import ./tile { Bits, Column, has_column, tile_height, tile_width }
+import ./tile {
+  Bits, Column, count_tiles_across, has_column, tile_height, tile_width, tiles_across, tiles_down,
+}
 
 // The rows are padded to whole tiles, across and down, so that a tile is stored with no edge cases.
 pub type Frame { pub readonly width: Size, pub readonly height: Size, bytes: List<u8> }
-  claim @bytes.size
-    == 8 * cell_index(0, tile_height * @height.ceil_div(tile_height), @width.ceil_div(tile_width))
+  claim @bytes.size == 8 * cell_index(0, tile_height * tiles_down(@height), tiles_across(@width))
 
 // One line of a tile.
 internal spec fn Frame.word(self, across: Int, y: Int) -> u64 {
   opaque
 
-  require 0 <= across < @width.ceil_div(tile_width), 0 <= y < @height
+  require 0 <= across < tiles_across(@width), 0 <= y < @height
 
-  @bytes.load_be64(8 * cell_index(across, y, @width.ceil_div(tile_width)))
+  @bytes.load_be64(8 * cell_index(across, y, tiles_across(@width)))
 }
 
 // Whether a pixel is on. It may be one of those that pad a row.
@@ -43,7 +44,7 @@ pub fn Frame.row(self, y: Int) -> [u8] {
   claim every x in 0..8 * result.size { has_bit(result[x / 8], 7 - x % 8) == @pixel(x, y) } by {
     bytes_are_in_pixel_order(
       @bytes,
-      8 * cell_index(x / tile_width, y, @width.ceil_div(tile_width)),
+      8 * cell_index(x / tile_width, y, tiles_across(@width)),
       x % tile_width,
     )
   }
@@ -61,10 +62,10 @@ pub fn Frame.is_on(self, x: Int, y: Int) -> Bool {
 }
 
 internal inline fn Frame.store_tile(edit self, across: Size, down: Size, bits: Bits) {
-  proved require across < @width.ceil_div(tile_width), down < @height.ceil_div(tile_height)
+  proved require across < tiles_across(@width), down < tiles_down(@height)
 
   claim every y in 0..@height {
-    every at in 0..@width.ceil_div(tile_width) {
+    every at in 0..tiles_across(@width) {
       @word(at, y)
         == if at == across and y / tile_height == down {
           bits[y % tile_height]
@@ -80,14 +81,13 @@ internal inline fn Frame.store_tile(edit self, across: Size, down: Size, bits: B
 
   spec start = down * (tile_height * stride) + across * 8
   prove every line in 0..tile_height {
-    8 * cell_index(across, down * tile_height + line, @width.ceil_div(tile_width))
-      == start + line * stride
+    8 * cell_index(across, down * tile_height + line, tiles_across(@width)) == start + line * stride
   } by {
     cases line
   }
 
   prove every line in 0..tile_height {
-    @bytes.load_be64(8 * cell_index(across, down * tile_height + line, @width.ceil_div(tile_width)))
+    @bytes.load_be64(8 * cell_index(across, down * tile_height + line, tiles_across(@width)))
       == bits[line]
   } by {
     cases line
@@ -95,12 +95,12 @@ internal inline fn Frame.store_tile(edit self, across: Size, down: Size, bits: B
 
   prove every at in 0..@bytes.size {
     @bytes[at] == (old @bytes)[at] or any line in 0..tile_height {
-      at / 8 == cell_index(across, down * tile_height + line, @width.ceil_div(tile_width))
+      at / 8 == cell_index(across, down * tile_height + line, tiles_across(@width))
     }
   }
 }
 
-inline fn row_stride(width: Size) -> Size { width.ceil_div(tile_width) * 8 }
+inline fn row_stride(width: Size) -> Size { count_tiles_across(width) * 8 }
 
 proof fn bytes_are_in_pixel_order(bytes: [u8], at: Int, column: Column) {
   require 0 <= at, at + 8 <= bytes.size

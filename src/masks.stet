@@ -11,7 +11,10 @@ import ./frame { Frame }
 import ./plain_masks { PlainMasks, is_plain_mask }
 import ./shaded_masks { ShadedMasks, bands, is_shaded_mask }
 import ./texture { texture_size }
-import ./tile { Tile, blend, has_column, invert, no_bits, tile_height, tile_width }
+import ./tile {
+  Tile, blend, count_tiles_down, has_column, invert, no_bits, tile_height, tile_width, tiles_across,
+  tiles_down,
+}
 
 part masks_laws
 
@@ -57,7 +60,7 @@ internal simd fn Masks.update_and_render(
   step_right = plain.cycle.rank(tile_width, 0, 0)
   step_down = plain.cycle.rank(0, tile_height, 0)
   var first_rank: Int = plain.cycle.rank(0, 0, number)
-  for down in 0..canvas.tiles_down() {
+  for down in 0..count_tiles_down(canvas.height) {
     invariant first_rank == plain.cycle.exact_rank(0, down * tile_height, number)
 
     tiles = canvas.tile_row(down)

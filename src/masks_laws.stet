@@ -47,7 +47,7 @@ proof fn mask_lights_tile(
   across: Size,
   down: Size,
 ) {
-  require across < canvas.tiles_across(), down < canvas.tiles_down()
+  require across < tiles_across(canvas.width), down < tiles_down(canvas.height)
   require is_mask_for(mask, is_shaded, cycle, number, across, down)
 
   claim every y in down * tile_height..(down + 1) * tile_height {

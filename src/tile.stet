@@ -12,6 +12,15 @@ internal const tile_height = 4
 internal type Column = Int where 0 <= it < tile_width
 internal type Line = Int where 0 <= it < tile_height
 
+// How many tiles it takes to cover a width or a height. Claims and `proved require`s use these.
+internal spec fn tiles_across(width: Int) -> Int { width.ceil_div(tile_width) }
+internal spec fn tiles_down(height: Int) -> Int { height.ceil_div(tile_height) }
+
+// The same numbers, for code. Never call these from a `proved require`. If it calls ordinary code,
+// a caller's release only assumes that the code returns, and then refuses `must not panic`.
+internal inline fn count_tiles_across(width: Size) -> Size { width.ceil_div(tile_width) }
+internal inline fn count_tiles_down(height: Size) -> Size { height.ceil_div(tile_height) }
+
 // One bit for each pixel of a tile. Each line is a word, whose highest bit is its leftmost pixel.
 internal type Bits = [u64; tile_height]
 
