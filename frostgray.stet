@@ -10,7 +10,7 @@ import ./src/frame
 import ./src/panel
 import ./src/simulator
 
-// A brightness, from 0 for black to 255 for white. A pixel that's on is white.
+// A gray, from 0 for black, which is always off, to 255 for white, which is always on.
 pub type Gray = cycle.Gray
 
 pub const black: Gray = cycle.black

@@ -2,6 +2,9 @@
 
 part of canvas
 
+// Moves a glyph's row, which is a byte, to the left end of a tile's line.
+const glyph_shift = tile_width - 8
+
 // Draws text with the top left of its first character at x, y, and leaves the background as it is.
 // A newline goes back to x, one line down. A carriage return draws nothing and takes no room.
 pub simd fn Canvas.text(edit self, x: Int, y: Int, text: Str, gray: Gray) {
@@ -56,7 +59,7 @@ inline fn Canvas.stamp(edit self, x: Int, y: Int, glyph: Glyph, gray: Gray) {
 
   // With blank rows above and below the glyph, any tile's lines can be read from it alike.
   var rows = [u64(0); glyph_height + 2 * tile_height]
-  for at in 0..glyph_height { rows[tile_height + at] = u64(glyph[at]) << 56 }
+  for at in 0..glyph_height { rows[tile_height + at] = u64(glyph[at]) << glyph_shift }
 
   (left, right) = visible_span(x, char_width, @width)
   (top, bottom) = visible_span(y, glyph_height, @height)
@@ -91,7 +94,11 @@ inline fn Canvas.stamp(edit self, x: Int, y: Int, glyph: Glyph, gray: Gray) {
 
       prove every line in 0..tile_height {
         lines[line]
-          == if y <= tile_y + line < bottom { u64(glyph[tile_y + line - y]) <<% 56 } else { 0 }
+          == if y <= tile_y + line < bottom {
+            u64(glyph[tile_y + line - y]) <<% glyph_shift
+          } else {
+            0
+          }
       }
 
       prove every line in 0..tile_height {
@@ -119,5 +126,5 @@ proof fn shifts_move_columns(word: u64, offset: Int, column: Column) {
 
 proof fn glyph_row_as_word(glyph: Glyph, x: Int, y: Int) {
   claim is_in_glyph(glyph, x, y)
-    == (x < char_width and 0 <= y < glyph_height and has_column(u64(glyph[y]) <<% 56, x))
+    == (x < char_width and 0 <= y < glyph_height and has_column(u64(glyph[y]) <<% glyph_shift, x))
 }

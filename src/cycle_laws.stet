@@ -51,7 +51,7 @@ pub proof fn no_two_grays_have_the_same_total(cycle: Cycle, gray: Gray, other: G
 // one that has no fewer frames is on in some frame where the other is off.
 pub proof fn neighbors_are_out_of_step(cycle: Cycle, here: Int, there: Int, x: Size, y: Size) {
   require 0 < here < cycle.length
-  require x + 1 <= 1 << 56, y + 1 <= 1 << 56  // The neighbors' coordinates are Sizes too.
+  require x < Size.largest(), y < Size.largest()  // The neighbors' coordinates are Sizes too.
 
   claim any frame in 0..cycle.length {
     (cycle.rank(x, y, frame) < here) == (here >= there)
@@ -124,7 +124,7 @@ proof fn frames_add_a_stride(cycle: Cycle, x: Size, y: Size, frame: Size) {
 }
 
 proof fn pixels_add_a_stride(cycle: Cycle, x: Size, y: Size, frame: Size) {
-  require x + 1 <= 1 << 56, y + 1 <= 1 << 56
+  require x < Size.largest(), y < Size.largest()
   claim cycle.rank(x + 1, y, frame) == (cycle.rank(x, y, frame) + cycle.x_stride) % cycle.length
   claim cycle.rank(x, y + 1, frame) == (cycle.rank(x, y, frame) + cycle.y_stride) % cycle.length
 }
