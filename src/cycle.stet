@@ -50,7 +50,7 @@ fn design_cycle(length: Length) -> Cycle {
   for at, x_stride in strides {
     for y_stride in strides[at + 1..] {
       cycle = Cycle { length, frame_stride, x_stride, y_stride }
-      smoothness = cycle.smoothness()
+      smoothness = cycle.smoothness(to_beat: best_smoothness)
       if smoothness > best_smoothness { (best, best_smoothness) = (cycle, smoothness) }
     }
   }
@@ -155,19 +155,26 @@ fn even_strides(length: Length) -> List<Length> {
 // pixels, so this scores a stride by its worst one.
 fn evenness(stride: Length, length: Length) -> Int {
   var worst = Int(length)
-  for wave in 1..length / 2 + 1 { worst = min(worst, wave * frequency(wave, stride, length)) }
+  for wave in 1..length / 2 + 1 {
+    // If the stride visits every rank, no frequency is 0, so no later wave can be worse.
+    if wave >= worst { break }
+    worst = min(worst, wave * frequency(wave, stride, length))
+  }
+
   worst
 }
 
 // Scores a whole pattern in the same way. A wave shows as bands if it's strong, wide on the screen,
-// and too slow for the crystals to smooth it away.
-fn Cycle.smoothness(self) -> Int {
+// and too slow for the crystals to smooth it away. It stops once the score can't beat the given
+// one, which keeps the search for `cycles` quick.
+fn Cycle.smoothness(self, to_beat: Int) -> Int {
   var worst = Int.max_value()
   for wave in 1..@length / 2 + 1 {
     across = frequency(wave, @x_stride, @length)
     down = frequency(wave, @y_stride, @length)
     in_time = frequency(wave, @frame_stride, @length)
     worst = min(worst, wave * in_time * (across * across + down * down))
+    if worst <= to_beat { break }
   }
 
   worst
