@@ -6,7 +6,7 @@
 // each have their own.
 
 import ./canvas { Canvas, is_before }
-import ./cycle { Cycle, add_ranks, ranks_add }
+import ./cycle { Cycle, Gray, add_ranks, ranks_add }
 import ./frame { Frame }
 import ./plain_masks { PlainMasks, is_plain_mask }
 import ./shaded_masks { ShadedMasks, bands, is_shaded_mask }

@@ -58,35 +58,47 @@ proof fn mask_lights_tile(
             > mask.pixel(x % tile_width, y % tile_height))
     }
   } by {
-    mask_has_threshold(mask, is_shaded, cycle, number, x, y)
+    mask_lights_pixel(mask, is_shaded, cycle, number, across, down, x, y)
   }
 }
 
 // A mask has the threshold for each pixel's own rank, and its place in the texture if it's shaded.
-proof fn mask_has_threshold(
+proof fn mask_lights_pixel(
   mask: Tile,
   is_shaded: Bool,
   cycle: Cycle,
   number: Size,
+  across: Size,
+  down: Size,
   x: Int,
   y: Int,
 ) {
-  spec across = x / tile_width
-  spec down = y / tile_height
-
-  require 0 <= x, 0 <= y, across <= Size.largest(), down <= Size.largest()
+  require x >= 0, y >= 0, x / tile_width == across, y / tile_height == down
   require is_mask_for(mask, is_shaded, cycle, number, across, down)
 
-  claim mask.pixel(x % tile_width, y % tile_height)
-    == if is_shaded {
-      cycle.shaded_threshold(cycle.exact_rank(x, y, number), x % texture_size, y % texture_size)
-    } else {
-      cycle.threshold(cycle.exact_rank(x, y, number))
+  // Only the pixels that pad a canvas can be too far out to be Sizes.
+  spec threshold = mask.pixel(x % tile_width, y % tile_height)
+  claim if x <= Size.largest() and y <= Size.largest() {
+    every gray: Gray {
+      (gray > threshold)
+        == if is_shaded {
+          cycle.is_shaded_on(gray, x, y, number)
+        } else {
+          cycle.is_on(gray, x, y, number)
+        }
     }
+  }
 
+  spec rank = cycle.exact_rank(x, y, number)
   ranks_add(cycle, across * tile_width, down * tile_height, number, x % tile_width, y % tile_height)
-  prove x % tile_width % texture_size == x % texture_size
-  prove (down % bands * tile_height + y % tile_height) % texture_size == y % texture_size
+  if is_shaded {
+    spec line = down % bands * tile_height + y % tile_height
+    prove x % tile_width % texture_size == x % texture_size
+    prove line % texture_size == y % texture_size
+    prove threshold == cycle.shaded_threshold(rank, x % tile_width, line)
+  } else {
+    prove threshold == cycle.threshold(rank)
+  }
 }
 
 proof fn negative_is_opposite(canvas: Canvas, cycle: Cycle, number: Size, x: Int, y: Int) {
