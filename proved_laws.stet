@@ -19,6 +19,11 @@ proof fn lit_frames_add_up(frames: [Frame], display: Display, x: Size, y: Size) 
   }
 
   is_on_for_exactly_its_frames(display.cycle(), display.picture.pixel(x, y), x, y)
+  prove range_list(0, frames.size)
+        .count(number => display.picture.is_on(display.cycle(), x, y, number))
+      == assigned(display, x, y) by {
+    cases display.picture.is_shaded(x, y)
+  }
 }
 
 proof fn lit_square_adds_up(frames: [Frame], display: Display, left: Size, top: Size) {
