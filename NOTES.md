@@ -27,7 +27,7 @@ These are the ones that neither SPEC.md nor README.md gives.
 - In the negative, each rule on a gray's lit frames and pixels is about its dark ones.
 - `show` copies the canvas, and refuses one of another size.
 - A fill whose width or height isn't positive draws nothing. A pixel reads as the gray that was drawn, plain or shaded.
-- Text has a 6 by 9 cell and no background, and a newline starts another line. A carriage return draws nothing and takes no room, wherever it comes.
-- The font has printable ASCII and ° ± ² ³ µ. The minus sign (U+2212) is drawn as the hyphen, and Greek mu (U+03BC) as the micro sign (U+00B5). Any other character is drawn as an empty box.
+- Text has a 6 by 9 cell and no background, and a newline starts another line.
+- The font has printable ASCII and ° ± ² ³ µ. Apart from the two look-alikes that README.md names, any other character is drawn as an empty box.
 - The simulated crystals close a fixed share of the gap in each frame, and rise as fast as they fall. A gray is a share of the time, and a simulator's brightness is a share of white's light, both with no gamma correction.
 - A brightness b is saved as the whole number that's nearest to 255 × s, where s is 12.92 × b up to b = 0.0031308, and 1.055 × b^(1/2.4) − 0.055 above it.
