@@ -62,7 +62,8 @@ proof fn mask_lights_tile(
   }
 }
 
-// A mask has the threshold for each pixel's own rank, and its place in the texture if it's shaded.
+// The same for one pixel, whatever its gray. The mask has the threshold for the pixel's own rank,
+// and for its place in the texture if it's shaded.
 proof fn mask_lights_pixel(
   mask: Tile,
   is_shaded: Bool,
@@ -76,8 +77,9 @@ proof fn mask_lights_pixel(
   require x >= 0, y >= 0, x / tile_width == across, y / tile_height == down
   require is_mask_for(mask, is_shaded, cycle, number, across, down)
 
-  // Only the pixels that pad a canvas can be too far out to be Sizes.
   spec threshold = mask.pixel(x % tile_width, y % tile_height)
+
+  // Only the pixels that pad a canvas can be too far out to be Sizes.
   claim if x <= Size.largest() and y <= Size.largest() {
     every gray: Gray {
       (gray > threshold)
